@@ -1,0 +1,45 @@
+import cli
+import io
+import system
+import ./sheets
+
+// Works out how many riders must, and might, have traveled between stops, from door counts alone.
+data Options {
+  counts: cli.FileOrDash,  // a CSV file with the columns run, stop, on and off, or - for stdin
+}
+
+Options is cli.Cli { counts as "COUNTS" }
+
+type Failure = bad_input(Text) | write_failed(Text)
+
+fn read_text(file: cli.FileOrDash) -> Text {
+  contents = io.reader_or_stdin(file.path()).read_all() catch e { fail Failure.bad_input("{e}") }
+  contents.into_text() else fail Failure.bad_input("{file.text()}: the file isn't UTF-8 text")
+}
+
+fn run(options: Options) {
+  text = read_text(options.counts)
+  all = sheets.read_runs(text) catch e {
+    fail Failure.bad_input("{options.counts.text()}: {e.message()}")
+  }
+
+  io.with_stdout(print => print("Runs: {all.size}\n")) catch e {
+    fail Failure.write_failed("the output is incomplete: {e.text()}")
+  }
+}
+
+fn report_error(exit_code: u8, message: Str) -> u8 {
+  io.report(exit_code, "trips: {system.unquoted_line(message)}")
+}
+
+fn main() -> u8 {
+  options = cli.read<Options>("trips") catch e { return cli.report(e) }
+  run(options) catch failure {
+    return match failure {
+      :bad_input(message) => report_error(2, message)
+      :write_failed(message) => report_error(3, message)
+    }
+  }
+
+  0
+}
