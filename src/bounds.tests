@@ -83,3 +83,12 @@ test "the bounds are the extremes of every possible story" (
   expect answers.min() == smallest and answers.max() == largest
   expect repair.repair(visits).changes == 0
 }
+
+test "no prices vouch for a bound that another table beats" (a: [Small; 4], b: [Small; 4]) {
+  run = route("abcd", [2, 1, 0, 0], [0, 0, 2, 1])
+  evidence = List.filled_by(4, at => Price { on: a[at], off: b[at] })
+  expect not rules_out_better(evidence, run, ask("a", "c"), :smallest, 2)
+  expect not rules_out_better(evidence, run, ask("a", "c"), :largest, 1)
+}
+
+type Small = Int where -2 <= it <= 2

@@ -2,6 +2,7 @@
 // node for the alightings, and an edge for each possible ride. Nothing here is proved, so callers
 // check what it returns.
 import graph
+import ./prices { Price }
 import ./runs { Count, Visit }
 import ./trips { Trip, can_ride }
 
@@ -37,6 +38,30 @@ pub fn cheapest_table(visits: [Visit], cost: fn(Size, Size) -> u32) -> List<Trip
   }
 
   found
+}
+
+// Returns prices at which no ride's fare is above its cost, and each trip in `cheapest` pays
+// exactly its cost. They're distances in the network of all the ways to move a rider.
+pub fn cost_prices(visits: [Visit], cheapest: [Trip], cost: fn(Size, Size) -> i32) -> List<Price> {
+  size = visits.size
+  var edges = List<(Int, Int)>(), costs = List<i32>()
+  for (from, to) in possible_rides(visits) {
+    edges.push((from, size + to))
+    costs.push(cost(from, to))
+  }
+
+  for trip in cheapest {
+    edges.push((size + trip.to, trip.from))
+    costs.push(-cost(trip.from, trip.to))
+  }
+
+  network = graph.Network.from_edges(2 * size, edges) else panic("a run has under 2^30 rides")
+  paths = network.bellman_ford(List.filled_by(2 * size, node => node), costs) catch _ {
+    panic("no exchange of riders makes the cheapest table cheaper")
+  }
+
+  distances = List.filled_by(2 * size, node => paths.cost(node) else panic("each node is a start"))
+  List.filled_by(size, at => Price { on: -distances[at], off: distances[size + at] })
 }
 
 fn possible_rides(visits: [Visit]) -> List<(Size, Size)> {
