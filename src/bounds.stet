@@ -28,10 +28,8 @@ pub fn bound(visits: [Visit], question: Question, goal: Goal) -> Bound {
   }
 
   // The flow's costs can't be negative. Every table has the same riders, so adding 1 favors none.
-  found = solver.cheapest_table(
-    visits,
-    (from, to) => u32(ride_cost(visits, question, goal, from, to) + 1),
-  )
+  found =
+    solver.pair_up(visits, (from, to) => u32(ride_cost(visits, question, goal, from, to) + 1)).trips
   recounted = trips.recount(visits, found) else panic("the solver's trips are possible")
   if recounted != visits { panic("the solver's table matches balanced counts") }
 

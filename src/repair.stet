@@ -1,14 +1,30 @@
 // Changes a run's counts, as little as possible, so that some trip table explains them.
+import ./prices { Price, fare, worth, worth_at }
 import ./runs { Visit }
 import ./solver
-import ./trips { has_same_stops }
+import ./trips { Trip, can_ride, explains, has_same_stops, is_ride }
 
 // `changes` is the number of riders added to or taken from the counts, all told.
 pub data Repair { visits: List<Visit>, changes: Int }
 
+spec fn changes_at(a: [Visit], b: [Visit], at: Int) -> Int {
+  if not 0 <= at < min(a.size, b.size) { return 0 }
+  (a[at].on - b[at].on).abs() + (a[at].off - b[at].off).abs()
+}
+
 pub spec fn changes_between(a: [Visit], b: [Visit]) -> Int {
-  range_list(0, min(a.size, b.size))
-    .sum(at => (a[at].on - b[at].on).abs() + (a[at].off - b[at].off).abs())
+  range_list(0, a.size).sum(at => changes_at(a, b, at))
+}
+
+// No counts at these stops that a table explains are fewer than `changes` away.
+pub spec fn needs_at_least(counted: [Visit], changes: Int) -> Bool {
+  every other: List<Visit> {
+    every table: List<Trip> {
+      if has_same_stops(counted, other) and explains(other, table) {
+        changes_between(counted, other) >= changes
+      }
+    }
+  }
 }
 
 // Pairs as many boardings with alightings as it can, and drops the rest. Making up the missing half
@@ -16,11 +32,19 @@ pub spec fn changes_between(a: [Visit], b: [Visit]) -> Int {
 pub fn repair(counted: [Visit]) -> Repair {
   claim has_same_stops(counted, result.visits)
   claim result.changes == changes_between(counted, result.visits)
+  claim needs_at_least(counted, result.changes)
+  claim every table: List<Trip> {
+    if explains(counted, table) { result.visits == counted }
+  }
 
   // Later visits cost more, so that a tie keeps the earlier counts.
-  paired = solver.cheapest_table(counted, (from, to) => u32(from + to))
-  visits = trips.recount(counted, paired) else panic("the solver's trips are possible")
+  paired = solver.pair_up(counted, (from, to) => u32(from + to))
+  visits = trips.recount(counted, paired.trips) else panic("the solver's trips are possible")
   changes = count_changes(counted, visits)
+  if not rules_out_fewer(paired.cut_prices, counted, changes) {
+    panic("the solver's repair is the smallest")
+  }
+
   Repair { visits, changes }
 }
 
@@ -30,10 +54,73 @@ fn count_changes(a: [Visit], b: [Visit]) -> Int {
 
   var changes = 0
   for at in 0..a.size {
-    invariant changes == changes_between(a[..at], b[..at])
+    invariant changes == range_list(0, at).sum(done => changes_at(a, b, done))
 
     changes += (a[at].on - b[at].on).abs() + (a[at].off - b[at].off).abs()
   }
 
   changes
+}
+
+// With no fare above 0, balanced counts are worth 0 at most. With no price beyond 1 or -1, a change
+// lowers the worth by 1 at most. So counts need at least as many changes as they're worth.
+fn rules_out_fewer(evidence: [Price], counted: [Visit], changes: Int) -> Bool {
+  claim if result { needs_at_least(counted, changes) }
+
+  if evidence.size != counted.size { return false }
+  if not evidence.all(price => -1 <= price.on <= 1 and -1 <= price.off <= 1) { return false }
+  if prices.add_up(evidence, counted) != changes { return false }
+  if not check_fares(evidence, counted) { return false }
+
+  prove every other: List<Visit> {
+    every table: List<Trip> {
+      if has_same_stops(counted, other) and explains(other, table) {
+        changes_between(counted, other) >= changes
+      }
+    }
+  } by {
+    if has_same_stops(counted, other) and explains(other, table) {
+      changes_cover_worth(evidence, counted, other, table)
+    }
+  }
+
+  true
+}
+
+spec fn no_fare_is_above_zero(evidence: [Price], visits: [Visit]) -> Bool {
+  every from in 0..visits.size {
+    every to in 0..visits.size {
+      if is_ride(visits, from, to) { fare(evidence, from, to) <= 0 }
+    }
+  }
+}
+
+fn check_fares(evidence: [Price], visits: [Visit]) -> Bool {
+  require evidence.size == visits.size
+  claim if result { no_fare_is_above_zero(evidence, visits) }
+
+  for from in 0..visits.size {
+    for to in 0..visits.size {
+      if can_ride(visits, from, to) and evidence[from].on + evidence[to].off > 0 { return false }
+    }
+  }
+
+  true
+}
+
+proof fn changes_cover_worth(evidence: [Price], counted: [Visit], other: [Visit], table: [Trip]) {
+  require evidence.size == counted.size, no_fare_is_above_zero(evidence, counted)
+  require every price in evidence { -1 <= price.on <= 1 and -1 <= price.off <= 1 }
+  require has_same_stops(counted, other), explains(other, table)
+  claim changes_between(counted, other) >= worth(evidence, counted)
+
+  prices.fares_add_up(evidence, other, table)
+  prove every trip in table { fare(evidence, trip.from, trip.to) <= 0 }
+  sum_le(table, trip => fare(evidence, trip.from, trip.to) * trip.riders, _ => 0)
+  prove worth(evidence, other) <= 0
+  sum_le(
+    range_list(0, counted.size),
+    at => worth_at(evidence, counted, at),
+    at => changes_at(counted, other, at) + worth_at(evidence, other, at),
+  )
 }

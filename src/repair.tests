@@ -55,3 +55,10 @@ test "of all the nearest balanced runs, it's the one that adds nobody and keeps 
 fn never_rises(before: [Visit], after: [Visit]) -> Bool {
   every at, visit in after { visit.on <= before[at].on and visit.off <= before[at].off }
 }
+
+type Small = Int where -2 <= it <= 2
+
+test "no prices vouch for a repair that's larger than it need be" (a: [Small; 3], b: [Small; 3]) {
+  evidence = List.filled_by(3, at => Price { on: a[at], off: b[at] })
+  expect not rules_out_fewer(evidence, route("abc", [2, 1, 0], [0, 1, 1]), each(2..6))
+}

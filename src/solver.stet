@@ -6,9 +6,14 @@ import ./prices { Price }
 import ./runs { Count, Visit }
 import ./trips { Trip, can_ride }
 
-// Returns a table that pairs as many boardings with alightings as can be, and of those tables, one
-// whose riders cost the least in total. Its trips are in order, and none is empty.
-pub fn cheapest_table(visits: [Visit], cost: fn(Size, Size) -> u32) -> List<Trip> {
+// `trips` are in order, and none is empty. `cut_prices` mark the bottleneck that keeps more riders
+// from being paired: each is 1 or -1, no ride's fare is above 0, and the counts are worth as much
+// as the number left unpaired.
+pub data Pairing { trips: List<Trip>, cut_prices: List<Price> }
+
+// Pairs as many boardings with alightings as can be, and of the ways to do that, returns one whose
+// riders cost the least in total.
+pub fn pair_up(visits: [Visit], cost: fn(Size, Size) -> u32) -> Pairing {
   size = visits.size
   source = 2 * size
   sink = source + 1
@@ -37,7 +42,13 @@ pub fn cheapest_table(visits: [Visit], cost: fn(Size, Size) -> u32) -> List<Trip
     if riders > 0 { found.push(Trip { from, to, riders }) }
   }
 
-  found
+  // Rides to a visit where nobody got off have no edge, so the cut says nothing about those.
+  cut_prices = List.filled_by(size, at => Price {
+    on: if flow.is_source_side[at] { 1 } else { -1 },
+    off: if flow.is_source_side[size + at] or visits[at].off == 0 { -1 } else { 1 },
+  })
+
+  Pairing { trips: found, cut_prices }
 }
 
 // Returns prices at which no ride's fare is above its cost, and each trip in `cheapest` pays
