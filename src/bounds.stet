@@ -14,18 +14,23 @@ pub table Goal | cost: i32 {
 // A number of riders, and a complete table of trips in which that many are the ones asked about.
 pub data Bound { riders: Int, trips: List<Trip> }
 
-// The visits must balance, as repaired ones do.
-pub fn bound(visits: [Visit], question: Question, goal: Goal) -> Bound {
-  claim explains(visits, result.trips)
-  claim result.riders == riders_asked(question, visits, result.trips)
-  claim every other: List<Trip> {
-    if explains(visits, other) {
-      match goal {
-        :smallest => riders_asked(question, visits, other) >= result.riders
-        :largest => riders_asked(question, visits, other) <= result.riders
+// The table explains the counts and has that many riders, and no other table goes beyond it.
+pub spec fn is_bound(visits: [Visit], question: Question, goal: Goal, found: Bound) -> Bool {
+  explains(visits, found.trips)
+    and found.riders == riders_asked(question, visits, found.trips)
+    and every other: List<Trip> {
+      if explains(visits, other) {
+        match goal {
+          :smallest => riders_asked(question, visits, other) >= found.riders
+          :largest => riders_asked(question, visits, other) <= found.riders
+        }
       }
     }
-  }
+}
+
+// The visits must balance, as repaired ones do.
+pub fn bound(visits: [Visit], question: Question, goal: Goal) -> Bound {
+  claim is_bound(visits, question, goal, result)
 
   // The flow's costs can't be negative. Every table has the same riders, so adding 1 favors none.
   found =

@@ -1,14 +1,21 @@
 import cli
 import io
 import system
+import ./question
+import ./report
 import ./sheets
+import ./study
 
 // Works out how many riders must, and might, have traveled between stops, from door counts alone.
 data Options {
   counts: cli.FileOrDash,  // a CSV file with the columns run, stop, on and off, or - for stdin
+  from: Names,             // a stop where the riders boarded
+  to: Names,               // a stop where they got off
 }
 
-Options is cli.Cli { counts as "COUNTS" }
+type Names = List<Text> where it.size > 0, "name at least one stop"
+
+Options is cli.Cli { counts as "COUNTS", from as "--from NAME", to as "--to NAME" }
 
 type Failure = bad_input(Text) | write_failed(Text)
 
@@ -23,7 +30,12 @@ fn run(options: Options) {
     fail Failure.bad_input("{options.counts.text()}: {e.message()}")
   }
 
-  io.with_stdout(print => print("Runs: {all.size}\n")) catch e {
+  asked = question.ask(all, options.from, options.to) catch e {
+    fail Failure.bad_input(e.message())
+  }
+
+  findings = study.study(all, asked)
+  io.with_stdout(print => report.write(asked, findings, print)) catch e {
     fail Failure.write_failed("the output is incomplete: {e.text()}")
   }
 }

@@ -7,6 +7,10 @@ const counts = """
   am,Oak,3,2
   am,Mill,0,4
   am,Park,0,2
+  pm,Park,4,0
+  pm,Mill,1,1
+  pm,Oak,1,2
+  pm,Elm,0,2
   """
 
 fn with_tool(scene: fn()) {
@@ -17,10 +21,45 @@ fn refused(message: Str) -> CommandResult {
   CommandResult { exit_code: 2, stderr: "trips: {message}\n" }
 }
 
-test "the counts come from a file or from standard input" with scenarios {
+const elm_to_mill = "--from Elm --to Mill"
+const full_report: [u8] = embed "../test/elm_to_mill.out"
+
+test "the report has both answers, the repairs and both tables" with scenarios {
   with_tool(() => {
-    expect run_command("counts.csv") == CommandResult { stdout: "Runs: 1\n" }
-    expect run_command("-", input: counts) == run_command("counts.csv")
+    expect run_command("counts.csv {elm_to_mill}")
+      == CommandResult { stdout: full_report.utf8_lossy() }
+  })
+}
+
+test "the counts can come from standard input" with scenarios {
+  with_tool(() => {
+    expect run_command("- {elm_to_mill}", input: counts) == run_command("counts.csv {elm_to_mill}")
+  })
+}
+
+test "several stops make a group, and naming one twice counts it once" with scenarios {
+  with_tool(() => {
+    printed = run_command("counts.csv --from Elm --from Oak --from Elm --to Mill --to Park").stdout
+    expect printed.starts_with(
+      "Riders from Elm, Oak\n         to Mill, Park\n\nSmallest possible: 6\nLargest possible:  6\n"
+    )
+  })
+}
+
+test "a question needs both ends, and real stops" with scenarios {
+  with_tool(() => {
+    expect run_command("counts.csv --from Elm --to mill")
+      == refused("no run has a stop called \"mill\"")
+    missing = run_command("counts.csv --from Elm")
+    expect missing.exit_code == 2 and missing.stderr.contains("--to: name at least one stop")
+  })
+}
+
+test "names can't send control characters to the terminal" with scenarios {
+  with_tool(() => {
+    input = "run,stop,on,off\n\u{1b}r,\u{1b}a,2,0\n\u{1b}r,b,0,1\n"
+    printed = run_command("- --from \u{1b}a --to b", input: input).stdout
+    expect printed.contains("\u{fffd}a") and not printed.contains("\u{1b}")
   })
 }
 
@@ -28,16 +67,17 @@ test "counts that can't be read are refused" with scenarios {
   with_tool(() => {
     write_file("short.csv", "run,stop,on\n")
     write_file("latin1.csv", [u8(0xe9), u8(0x0a)])
-    expect run_command("gone.csv") == refused("\"gone.csv\": no such file or folder")
-    expect run_command("short.csv")
+    expect run_command("gone.csv {elm_to_mill}") == refused("\"gone.csv\": no such file or folder")
+    expect run_command("short.csv {elm_to_mill}")
       == refused("short.csv: line 1: the header has no column called off")
-    expect run_command("latin1.csv") == refused("latin1.csv: the file isn't UTF-8 text")
+    expect run_command("latin1.csv {elm_to_mill}")
+      == refused("latin1.csv: the file isn't UTF-8 text")
   })
 }
 
 test "a reader that goes away ends the tool with 141" with scenarios {
   with_tool(() => {
-    process = start_command("counts.csv")
+    process = start_command("counts.csv {elm_to_mill}")
     process.close_output()
     expect process.wait_for_exit(1m) == 141
   })

@@ -1,9 +1,35 @@
 // Which riders the analyst is asking about.
-import ./runs { Visit }
+import ./runs { Run, Visit }
 import ./trips { Trip }
 
 // The riders who boarded at any stop in `from`, and got off at any stop in `to`.
 pub data Question { from: Set<Text>, to: Set<Text> }
+
+pub type NameError = unknown(Text)
+
+pub fn NameError.message(self) -> Text {
+  match self {
+    :unknown(name) => "no run has a stop called \"{name}\""
+  }
+}
+
+// A name that matches nothing is refused, since a slip in one would quietly lower the answers.
+pub fn ask(all: [Run], from: [Text], to: [Text]) -> Question {
+  var served = Set<Text>()
+  for run in all {
+    for visit in run.visits { served.add(visit.stop) }
+  }
+
+  Question { from: stops_named(from, served), to: stops_named(to, served) }
+}
+
+fn stops_named(names: [Text], served: Set<Text>) -> Set<Text> {
+  for name in names {
+    if not served.has(name) { fail NameError.unknown(name) }
+  }
+
+  Set.of(names)
+}
 
 pub fn Question.covers(self, boarded_at: Str, got_off_at: Str) -> Bool {
   @from.has(boarded_at) and @to.has(got_off_at)

@@ -27,12 +27,16 @@ pub spec fn needs_at_least(counted: [Visit], changes: Int) -> Bool {
   }
 }
 
+pub spec fn is_smallest_change(counted: [Visit], found: Repair) -> Bool {
+  has_same_stops(counted, found.visits)
+    and found.changes == changes_between(counted, found.visits)
+    and needs_at_least(counted, found.changes)
+}
+
 // Pairs as many boardings with alightings as it can, and drops the rest. Making up the missing half
 // of a trip would take one change too, so it could never do better.
 pub fn repair(counted: [Visit]) -> Repair {
-  claim has_same_stops(counted, result.visits)
-  claim result.changes == changes_between(counted, result.visits)
-  claim needs_at_least(counted, result.changes)
+  claim is_smallest_change(counted, result)
   claim every table: List<Trip> {
     if explains(counted, table) { result.visits == counted }
   }

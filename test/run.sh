@@ -19,10 +19,10 @@ expect_text() {
 }
 
 printf 'run,stop,on,off\nam,Elm,1,0\nam,Oak,0,1\n' > counts.csv
-expect_exit 0 "$PROGRAM" counts.csv
-expect_text out 'Runs: 1'
+expect_exit 0 "$PROGRAM" counts.csv --from Elm --to Oak
+expect_text out 'Smallest possible: 1'
 
-expect_exit 2 "$PROGRAM" missing
+expect_exit 2 "$PROGRAM" missing --from Elm --to Oak
 expect_text err 'no such file or folder'
 
 expect_exit 0 "$PROGRAM" --help

@@ -1,0 +1,86 @@
+// Writes the findings for the analyst to read. The answers come first, since the tables are long.
+import io
+import printf { replace_control_chars }
+import unicode
+import ./bounds { Goal }
+import ./question { Question }
+import ./study { Findings, Solved }
+
+pub fn write(question: Question, findings: Findings, print: fn([u8]) fails io.Error) {
+  print(heading(question))
+  print(answers(findings))
+
+  repaired = findings.solved.any(solved => solved.repair.changes > 0)
+  if repaired { print("\n== Repairs ==\n") }
+  for solved in findings.solved {
+    if solved.repair.changes > 0 { print(repairs(solved)) }
+  }
+
+  for goal in Goal.all {
+    print("\n== Trips that give the {goal.name} answer, {findings.riders(goal).with_commas()} ==\n")
+    for solved in findings.solved { print(trip_table(question, solved, goal)) }
+  }
+}
+
+fn heading(question: Question) -> Text {
+  "Riders from {stop_list(question.from)}\n         to {stop_list(question.to)}\n"
+}
+
+fn stop_list(stops: Set<Text>) -> Text { replace_control_chars(stops.keys().join(", ")) }
+
+fn answers(findings: Findings) -> Text {
+  riders = findings.solved.sum(solved => all_riders(solved)).with_noun("rider", "riders")
+  runs = findings.solved.size.with_noun("run", "runs")
+  repaired = findings.solved.count(solved => solved.repair.changes > 0)
+  """
+
+    Smallest possible: {findings.riders(:smallest).with_commas()}
+    Largest possible:  {findings.riders(:largest).with_commas()}
+
+    That's out of {riders} on {runs}, {repaired} of them repaired.
+
+    """
+}
+
+fn all_riders(solved: Solved) -> Int { solved.repair.visits.sum(visit => visit.on) }
+
+fn repairs(solved: Solved) -> Text {
+  var rows: List<List<Text>> = [["#", "Stop", "Count", "Counted", "Repaired"]]
+  for at, before in solved.run.visits {
+    after = solved.repair.visits[at]
+    if before.on != after.on {
+      rows.push(["{at + 1}", before.stop, "on", "{before.on}", "{after.on}"])
+    }
+
+    if before.off != after.off {
+      rows.push(["{at + 1}", before.stop, "off", "{before.off}", "{after.off}"])
+    }
+  }
+
+  run_heading(solved, solved.repair.changes.with_noun("change", "changes"))
+    + unicode.format_table(rows, [:right, :left, :left, :right, :right])
+}
+
+// Stops are numbered along the run, to tell a loop's two visits to one stop apart.
+fn trip_table(question: Question, solved: Solved, goal: Goal) -> Text {
+  bound = solved.bound(goal)
+  if bound.trips.is_empty() { return run_heading(solved, "no riders") }
+
+  var rows: List<List<Text>> = [["#", "From", "#", "To", "Riders", "Asked"]]
+  for trip in bound.trips {
+    from = solved.repair.visits[trip.from].stop
+    to = solved.repair.visits[trip.to].stop
+    var row: List<Text> = ["{trip.from + 1}", from, "{trip.to + 1}", to, "{trip.riders}"]
+    if question.covers(from, to) { row.push("yes") }
+    rows.push(row)
+  }
+
+  run_heading(
+    solved,
+    "{bound.riders.with_commas()} of {all_riders(solved).with_noun("rider", "riders")}",
+  ) + unicode.format_table(rows, [:right, :left, :right, :left, :right])
+}
+
+fn run_heading(solved: Solved, summary: Str) -> Text {
+  "\nRun {replace_control_chars(solved.run.name)}: {summary}\n"
+}
