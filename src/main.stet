@@ -1,6 +1,7 @@
 import cli
 import io
 import system
+import ./allowance { Allowance }
 import ./question
 import ./report
 import ./sheets
@@ -9,15 +10,18 @@ import ./study
 // Works out how many riders must, and might, have traveled between stops, from door counts alone.
 data Options {
   counts: cli.FileOrDash,  // a CSV file with the columns run, stop, on and off, or - for stdin
-  from: Names,             // a stop where the riders boarded
-  to: Names,               // a stop where they got off
+  from: Names,  // a stop where the riders boarded
+  to: Names,  // a stop where they got off
+  max_repair: Allowance = :share(100),  // set aside a run that needs more changes, as in 4 or 5%
 }
 
 type Names = List<Text> where it.size > 0, "name at least one stop"
 
-Options is cli.Cli { counts as "COUNTS", from as "--from NAME", to as "--to NAME" }
+Options is cli.Cli {
+  counts as "COUNTS", from as "--from NAME", to as "--to NAME", max_repair as "--max-repair LIMIT"
+}
 
-type Failure = bad_input(Text) | write_failed(Text)
+type Failure = all_set_aside | bad_input(Text) | write_failed(Text)
 
 fn read_text(file: cli.FileOrDash) -> Text {
   contents = io.reader_or_stdin(file.path()).read_all() catch e { fail Failure.bad_input("{e}") }
@@ -34,10 +38,12 @@ fn run(options: Options) {
     fail Failure.bad_input(e.message())
   }
 
-  findings = study.study(all, asked)
+  findings = study.study(all, asked, options.max_repair)
   io.with_stdout(print => report.write(asked, findings, print)) catch e {
     fail Failure.write_failed("the output is incomplete: {e.text()}")
   }
+
+  if findings.solved.is_empty() { fail Failure.all_set_aside }
 }
 
 fn report_error(exit_code: u8, message: Str) -> u8 {
@@ -48,6 +54,7 @@ fn main() -> u8 {
   options = cli.read<Options>("trips") catch e { return cli.report(e) }
   run(options) catch failure {
     return match failure {
+      :all_set_aside => report_error(1, "every run needs more repair than --max-repair allows")
       :bad_input(message) => report_error(2, message)
       :write_failed(message) => report_error(3, message)
     }

@@ -55,6 +55,61 @@ test "a question needs both ends, and real stops" with scenarios {
   })
 }
 
+test "a run is kept at the allowance, and set aside just past it" with scenarios {
+  with_tool(() => {
+    // The pm run counted 11, and needs 1 change.
+    (enough, too_little) = each(("1", "0"), ("9.1%", "9.09%"))
+    question = "counts.csv --from Park --from Elm --to Mill"
+    kept = run_command("{question} --max-repair {enough}")
+    expect kept == run_command(question)
+    expect kept.stdout.contains("Smallest possible: 2\nLargest possible:  4\n")
+
+    strict = run_command("{question} --max-repair {too_little}")
+    expect strict.exit_code == 0 and not strict.stdout.contains("Run pm")
+    expect strict.stdout.contains("""
+      Smallest possible: 1
+      Largest possible:  3
+
+      That's out of 8 riders on 1 run, 0 of them repaired.
+
+      == Set aside, and not in the answers: 1 run ==
+
+      Run  Changes needed  Allowed
+      pm                1        0
+      """)
+  })
+}
+
+test "with every run set aside there's no answer, which isn't the same as 0" with scenarios {
+  with_tool(() => {
+    input = "run,stop,on,off\nam,Elm,9,0\nam,Mill,0,2\n"
+    expect run_command("- {elm_to_mill} --max-repair 6", input: input) == CommandResult {
+      exit_code: 1,
+      stderr: "trips: every run needs more repair than --max-repair allows\n",
+      stdout: """
+        Riders from Elm
+                 to Mill
+
+        There's no answer, since every run was set aside.
+
+        == Set aside, and not in the answers: 1 run ==
+
+        Run  Changes needed  Allowed
+        am                7        6
+
+        """,
+    }
+  })
+}
+
+test "with no allowance given, even a run that loses every count is kept" with scenarios {
+  with_tool(() => {
+    outcome = run_command("- {elm_to_mill}", input: "run,stop,on,off\nam,Elm,0,3\nam,Mill,4,0\n")
+    expect outcome.exit_code == 0 and outcome.stdout.contains("Run am: 7 changes\n")
+    expect outcome.stdout.ends_with("answer, 0 ==\n\nRun am: no riders\n")
+  })
+}
+
 test "names can't send control characters to the terminal" with scenarios {
   with_tool(() => {
     input = "run,stop,on,off\n\u{1b}r,\u{1b}a,2,0\n\u{1b}r,b,0,1\n"

@@ -4,11 +4,13 @@ import printf { replace_control_chars }
 import unicode
 import ./bounds { Goal }
 import ./question { Question }
-import ./study { Findings, Solved }
+import ./study { Findings, SetAside, Solved }
 
 pub fn write(question: Question, findings: Findings, print: fn([u8]) fails io.Error) {
   print(heading(question))
   print(answers(findings))
+  if not findings.set_aside.is_empty() { print(set_aside(findings.set_aside)) }
+  if findings.solved.is_empty() { return }
 
   repaired = findings.solved.any(solved => solved.repair.changes > 0)
   if repaired { print("\n== Repairs ==\n") }
@@ -29,6 +31,10 @@ fn heading(question: Question) -> Text {
 fn stop_list(stops: Set<Text>) -> Text { replace_control_chars(stops.keys().join(", ")) }
 
 fn answers(findings: Findings) -> Text {
+  if findings.solved.is_empty() {
+    return "\nThere's no answer, since every run was set aside.\n"
+  }
+
   riders = findings.solved.sum(solved => all_riders(solved)).with_noun("rider", "riders")
   runs = findings.solved.size.with_noun("run", "runs")
   repaired = findings.solved.count(solved => solved.repair.changes > 0)
@@ -40,6 +46,16 @@ fn answers(findings: Findings) -> Text {
     That's out of {riders} on {runs}, {repaired} of them repaired.
 
     """
+}
+
+fn set_aside(all: [SetAside]) -> Text {
+  var rows: List<List<Text>> = [["Run", "Changes needed", "Allowed"]]
+  for aside in all {
+    rows.push([aside.run.name, "{aside.needed}", "{aside.allowed}"])
+  }
+
+  "\n== Set aside, and not in the answers: {all.size.with_noun("run", "runs")} ==\n\n"
+    + unicode.format_table(rows, [:left, :right, :right])
 }
 
 fn all_riders(solved: Solved) -> Int { solved.repair.visits.sum(visit => visit.on) }

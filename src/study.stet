@@ -1,12 +1,15 @@
 // Answers a question over all the runs. No rider is on two runs, so each is solved alone.
+import ./allowance { Allowance, permits }
 import ./bounds { Bound, Goal, is_bound }
 import ./question { Question }
-import ./repair { Repair, is_smallest_change }
+import ./repair { Repair, is_smallest_change, needs_at_least }
 import ./runs { Run }
 
 pub data Solved { run: Run, repair: Repair, smallest: Bound, largest: Bound }
 
-pub data Findings { solved: List<Solved> }
+pub data SetAside { run: Run, needed: Int, allowed: Int }
+
+pub data Findings { solved: List<Solved>, set_aside: List<SetAside> }
 
 pub fn Solved.bound(self, goal: Goal) -> read Bound {
   match goal {
@@ -23,19 +26,34 @@ spec fn is_solved(solved: Solved, question: Question) -> Bool {
     and is_bound(solved.repair.visits, question, :largest, solved.largest)
 }
 
-pub fn study(all: [Run], question: Question) -> Findings {
-  claim every solved in result.solved { is_solved(solved, question) }
+pub fn study(all: [Run], question: Question, allowance: Allowance) -> Findings {
+  claim result.solved.size + result.set_aside.size == all.size
+  claim every run in all {
+    (any solved in result.solved { solved.run == run })
+      or (any aside in result.set_aside { aside.run == run })
+  }
 
-  var findings = Findings { solved: [] }
-  for run in all { findings.solved.push(solve(run, question)) }
+  claim every solved in result.solved {
+    is_solved(solved, question) and permits(allowance, solved.run.visits, solved.repair.changes)
+  }
+
+  claim every aside in result.set_aside {
+    needs_at_least(aside.run.visits, aside.needed)
+      and not permits(allowance, aside.run.visits, aside.needed)
+  }
+
+  var findings = Findings { solved: [], set_aside: [] }
+  for run in all {
+    repaired = repair.repair(run.visits)
+    allowed = allowance.most_changes(run.visits)
+    if repaired.changes > allowed {
+      findings.set_aside.push(SetAside { run, needed: repaired.changes, allowed })
+    } else {
+      smallest = bounds.bound(repaired.visits, question, :smallest)
+      largest = bounds.bound(repaired.visits, question, :largest)
+      findings.solved.push(Solved { run, repair: repaired, smallest, largest })
+    }
+  }
+
   findings
-}
-
-fn solve(run: Run, question: Question) -> Solved {
-  claim result.run == run and is_solved(result, question)
-
-  repaired = repair.repair(run.visits)
-  smallest = bounds.bound(repaired.visits, question, :smallest)
-  largest = bounds.bound(repaired.visits, question, :largest)
-  Solved { run, repair: repaired, smallest, largest }
 }
