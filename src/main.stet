@@ -2,7 +2,7 @@ import cli
 import io
 import system
 import ./allowance { Allowance }
-import ./question
+import ./question { Groups }
 import ./report
 import ./sheets
 import ./study
@@ -10,12 +10,13 @@ import ./study
 // Works out how many riders must, and might, have traveled between stops, from door counts alone.
 data Options {
   counts: cli.FileOrDash,  // a CSV file with the columns run, stop, on and off, or - for stdin
-  from: Names,  // a stop where the riders boarded
-  to: Names,  // a stop where they got off
+  from: Names,  // a stop or group where the riders boarded
+  to: Names,  // a stop or group where they got off
+  groups: cli.File?,  // a CSV file with the columns group and stop
   max_repair: Allowance = :share(100),  // set aside a run that needs more changes, as in 4 or 5%
 }
 
-type Names = List<Text> where it.size > 0, "name at least one stop"
+type Names = List<Text> where it.size > 0, "name at least one stop or group"
 
 Options is cli.Cli {
   counts as "COUNTS", from as "--from NAME", to as "--to NAME", max_repair as "--max-repair LIMIT"
@@ -23,18 +24,22 @@ Options is cli.Cli {
 
 type Failure = all_set_aside | bad_input(Text) | write_failed(Text)
 
-fn read_text(file: cli.FileOrDash) -> Text {
-  contents = io.reader_or_stdin(file.path()).read_all() catch e { fail Failure.bad_input("{e}") }
-  contents.into_text() else fail Failure.bad_input("{file.text()}: the file isn't UTF-8 text")
+// Reads standard input if there's no path.
+fn read_sheet<T: Owned>(path: Path?, name: Str, parse: fn(Str) -> T fails sheets.SheetError) -> T {
+  contents = io.reader_or_stdin(path).read_all() catch e { fail Failure.bad_input("{e}") }
+  text = contents.utf8() else fail Failure.bad_input("{name}: the file isn't UTF-8 text")
+  parse(text) catch e { fail Failure.bad_input("{name}: {e.message()}") }
+}
+
+fn read_groups(file: cli.File?) -> Groups {
+  named = file else return Map()
+  read_sheet(named.path(), named.text(), sheets.read_groups)
 }
 
 fn run(options: Options) {
-  text = read_text(options.counts)
-  all = sheets.read_runs(text) catch e {
-    fail Failure.bad_input("{options.counts.text()}: {e.message()}")
-  }
-
-  asked = question.ask(all, options.from, options.to) catch e {
+  all = read_sheet(options.counts.path(), options.counts.text(), sheets.read_runs)
+  groups = read_groups(options.groups)
+  asked = question.ask(all, groups, options.from, options.to) catch e {
     fail Failure.bad_input(e.message())
   }
 

@@ -13,8 +13,24 @@ const counts = """
   pm,Elm,0,2
   """
 
+const groups = """
+  group,stop
+  west,Elm
+  east,Mill
+  west,Oak
+  east,Park
+  north,Elm
+  north,Okk
+  Park,Mill
+  """
+
 fn with_tool(scene: fn()) {
-  scenarios.run(main, autostart: false, files: [("counts.csv", counts)], scene)
+  scenarios.run(
+    main,
+    autostart: false,
+    files: [("counts.csv", counts), ("groups.csv", groups)],
+    scene,
+  )
 }
 
 fn refused(message: Str) -> CommandResult {
@@ -46,10 +62,28 @@ test "several stops make a group, and naming one twice counts it once" with scen
   })
 }
 
+test "a group stands for its stops, and can overlap the others that are named" with scenarios {
+  with_tool(() => {
+    expect run_command("counts.csv --groups groups.csv --from west --to east --to Mill --to Oak")
+      == run_command("counts.csv --from Elm --from Oak --to Mill --to Park --to Oak")
+  })
+}
+
+test "a doubtful group is refused" with scenarios {
+  with_tool(() => {
+    expect run_command("counts.csv --groups groups.csv --from north --to east")
+      == refused("group \"north\" has the stop \"Okk\", which is on no run")
+    expect run_command("counts.csv --groups groups.csv --from west --to Park")
+      == refused("\"Park\" is both a stop and a group, so rename the group")
+    expect run_command("counts.csv --groups counts.csv {elm_to_mill}")
+      == refused("counts.csv: line 1: the header has no column called group")
+  })
+}
+
 test "a question needs both ends, and real stops" with scenarios {
   with_tool(() => {
     expect run_command("counts.csv --from Elm --to mill")
-      == refused("no run has a stop called \"mill\"")
+      == refused("there's no stop or group called \"mill\"")
     missing = run_command("counts.csv --from Elm")
     expect missing.exit_code == 2 and missing.stderr.contains("--to: name at least one stop")
   })

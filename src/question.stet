@@ -5,30 +5,45 @@ import ./trips { Trip }
 // The riders who boarded at any stop in `from`, and got off at any stop in `to`.
 pub data Question { from: Set<Text>, to: Set<Text> }
 
-pub type NameError = unknown(Text)
+// Each group's name, and its stops.
+pub type Groups = Map<Text, List<Text>>
+
+pub type NameError = unknown(Text) | ambiguous(Text) | unknown_member(group: Text, stop: Text)
 
 pub fn NameError.message(self) -> Text {
   match self {
-    :unknown(name) => "no run has a stop called \"{name}\""
+    :unknown(name) => "there's no stop or group called \"{name}\""
+    :ambiguous(name) => "\"{name}\" is both a stop and a group, so rename the group"
+    :unknown_member(group, stop) => "group \"{group}\" has the stop \"{stop}\", which is on no run"
   }
 }
 
 // A name that matches nothing is refused, since a slip in one would quietly lower the answers.
-pub fn ask(all: [Run], from: [Text], to: [Text]) -> Question {
+pub fn ask(all: [Run], groups: Groups, from: [Text], to: [Text]) -> Question {
   var served = Set<Text>()
   for run in all {
     for visit in run.visits { served.add(visit.stop) }
   }
 
-  Question { from: stops_named(from, served), to: stops_named(to, served) }
+  Question { from: stops_named(from, groups, served), to: stops_named(to, groups, served) }
 }
 
-fn stops_named(names: [Text], served: Set<Text>) -> Set<Text> {
+fn stops_named(names: [Text], groups: Groups, served: Set<Text>) -> Set<Text> {
+  var stops = Set<Text>()
   for name in names {
-    if not served.has(name) { fail NameError.unknown(name) }
+    if groups.get(name) is some(members) {
+      if served.has(name) { fail NameError.ambiguous(name) }
+      for stop in members {
+        if not served.has(stop) { fail NameError.unknown_member(name, stop) }
+        stops.add(stop)
+      }
+    } else {
+      if not served.has(name) { fail NameError.unknown(name) }
+      stops.add(name)
+    }
   }
 
-  Set.of(names)
+  stops
 }
 
 pub fn Question.covers(self, boarded_at: Str, got_off_at: Str) -> Bool {

@@ -1,5 +1,6 @@
 // Reads the analyst's CSV files.
 import csv
+import ./question { Groups }
 import ./runs { Count, Run, Visit }
 
 pub data SheetError { line: Int, problem: Problem }
@@ -46,6 +47,16 @@ pub fn read_runs(text: Str) -> List<Run> {
   })
 
   all
+}
+
+// Reads a sheet with a row for each stop of each group, in any order.
+pub fn read_groups(text: Str) -> Groups {
+  var groups: Groups = Map()
+  for_each_row(text, ["group", "stop"], row => {
+    groups.get_or_insert(cell(row, "group"), []).push(cell(row, "stop"))
+  })
+
+  groups
 }
 
 fn for_each_row(text: Str, columns: [Str], handle: fn(csv.Reader) fails SheetError) {
