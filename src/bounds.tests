@@ -62,6 +62,7 @@ test "the bounds are the extremes of every possible story" (
   riders: Riders,
   is_from: [Bool; 5],
   is_to: [Bool; 5],
+  both_ways: Bool,
 ) {
   var visits = stops.map(stop => Visit { stop: stop.name, on: 0, off: 0 }), truth = List<Rider>()
   for (a, b) in riders {
@@ -73,13 +74,14 @@ test "the bounds are the extremes of every possible story" (
 
   from = Stop.all.filter(stop => is_from[Int(stop)]).map(stop => stop.name).join("")
   to = Stop.all.filter(stop => is_to[Int(stop)]).map(stop => stop.name).join("")
-  answers = (model.every_story(visits) + [truth]).map(
-    story => story.count(
-      rider => from.contains(visits[rider.from].stop) and to.contains(visits[rider.to].stop)
-    )
-  )
+  answers = (model.every_story(visits) + [truth]).map(story => story.count(rider => {
+    start = visits[rider.from].stop
+    end = visits[rider.to].stop
+    (from.contains(start) and to.contains(end))
+      or (both_ways and from.contains(end) and to.contains(start))
+  }))
 
-  (smallest, largest) = range(visits, ask(from, to))
+  (smallest, largest) = range(visits, Question { ..ask(from, to), both_ways })
   expect answers.min() == smallest and answers.max() == largest
   expect repair.repair(visits).changes == 0
 }

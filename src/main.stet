@@ -12,6 +12,7 @@ data Options {
   counts: cli.FileOrDash,  // a CSV file with the columns run, stop, on and off, or - for stdin
   from: Names,  // a stop or group where the riders boarded
   to: Names,  // a stop or group where they got off
+  both_ways: Bool,  // count the trips in the opposite direction too
   groups: cli.File?,  // a CSV file with the columns group and stop
   max_repair: Allowance = :share(100),  // set aside a run that needs more changes, as in 4 or 5%
 }
@@ -39,7 +40,7 @@ fn read_groups(file: cli.File?) -> Groups {
 fn run(options: Options) {
   all = read_sheet(options.counts.path(), options.counts.text(), sheets.read_runs)
   groups = read_groups(options.groups)
-  asked = question.ask(all, groups, options.from, options.to) catch e {
+  asked = question.ask(all, groups, options.from, options.to, options.both_ways) catch e {
     fail Failure.bad_input(e.message())
   }
 

@@ -69,6 +69,14 @@ test "a group stands for its stops, and can overlap the others that are named" w
   })
 }
 
+test "--both-ways adds those who cross a split in the other direction" with scenarios {
+  with_tool(() => {
+    printed = run_command("counts.csv --groups groups.csv --from west --to east --both-ways").stdout
+    expect printed.contains("or the other way\n\nSmallest possible: 10\nLargest possible:  10\n")
+    expect printed.contains("Run am: 6 of 8 riders") and printed.contains("Run pm: 4 of 5 riders")
+  })
+}
+
 test "a doubtful group is refused" with scenarios {
   with_tool(() => {
     expect run_command("counts.csv --groups groups.csv --from north --to east")

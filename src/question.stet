@@ -2,8 +2,9 @@
 import ./runs { Run, Visit }
 import ./trips { Trip }
 
-// The riders who boarded at any stop in `from`, and got off at any stop in `to`.
-pub data Question { from: Set<Text>, to: Set<Text> }
+// The riders who boarded at any stop in `from`, and got off at any stop in `to`. With `both_ways`,
+// so are those who made the opposite trip, and one who fits both descriptions counts once.
+pub data Question { from: Set<Text>, to: Set<Text>, both_ways: Bool = false }
 
 // Each group's name, and its stops.
 pub type Groups = Map<Text, List<Text>>
@@ -19,13 +20,17 @@ pub fn NameError.message(self) -> Text {
 }
 
 // A name that matches nothing is refused, since a slip in one would quietly lower the answers.
-pub fn ask(all: [Run], groups: Groups, from: [Text], to: [Text]) -> Question {
+pub fn ask(all: [Run], groups: Groups, from: [Text], to: [Text], both_ways: Bool) -> Question {
   var served = Set<Text>()
   for run in all {
     for visit in run.visits { served.add(visit.stop) }
   }
 
-  Question { from: stops_named(from, groups, served), to: stops_named(to, groups, served) }
+  Question {
+    from: stops_named(from, groups, served),
+    to: stops_named(to, groups, served),
+    both_ways,
+  }
 }
 
 fn stops_named(names: [Text], groups: Groups, served: Set<Text>) -> Set<Text> {
@@ -47,14 +52,15 @@ fn stops_named(names: [Text], groups: Groups, served: Set<Text>) -> Set<Text> {
 }
 
 pub fn Question.covers(self, boarded_at: Str, got_off_at: Str) -> Bool {
-  @from.has(boarded_at) and @to.has(got_off_at)
+  (@from.has(boarded_at) and @to.has(got_off_at))
+    or (@both_ways and @to.has(boarded_at) and @from.has(got_off_at))
 }
 
 pub spec fn is_asked(question: Question, visits: [Visit], from: Int, to: Int) -> Bool {
-  0 <= from < visits.size
-    and 0 <= to < visits.size
-    and question.from.has(visits[from].stop)
-    and question.to.has(visits[to].stop)
+  if not (0 <= from < visits.size and 0 <= to < visits.size) { return false }
+  is_out = question.from.has(visits[from].stop) and question.to.has(visits[to].stop)
+  is_back = question.to.has(visits[from].stop) and question.from.has(visits[to].stop)
+  is_out or (question.both_ways and is_back)
 }
 
 pub spec fn riders_asked(question: Question, visits: [Visit], table: [Trip]) -> Int {

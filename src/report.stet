@@ -25,7 +25,8 @@ pub fn write(question: Question, findings: Findings, print: fn([u8]) fails io.Er
 }
 
 fn heading(question: Question) -> Text {
-  "Riders from {stop_list(question.from)}\n         to {stop_list(question.to)}\n"
+  back = if question.both_ways { "         or the other way\n" } else { "" }
+  "Riders from {stop_list(question.from)}\n         to {stop_list(question.to)}\n{back}"
 }
 
 fn stop_list(stops: Set<Text>) -> Text { replace_control_chars(stops.keys().join(", ")) }
