@@ -22,3 +22,18 @@
 5. A run is set aside exactly when it needs more repair than I allow. It's then reported, and adds
    nothing to the answers.
 6. A mistake in my counts or my question is refused, and never turns into a plausible answer.
+
+## Other rules that a user would notice
+
+- A bus is empty before a run's first row and after its last. Riders who stay on from one run to the
+  next look like an imbalance, unless the two are entered as one run.
+- A count is a whole number from 0 to 1,000,000,000. A blank one is refused, and isn't taken as 0.
+- A run's name that comes back after another run's rows is refused.
+- Columns may be in any order and case, and others are ignored, even a date or a sequence number.
+  Commas, semicolons, tabs or bars may separate them. Files are UTF-8, and empty rows are skipped.
+- Cells are trimmed of spaces. Otherwise names have to match exactly, including their case.
+- A question is refused if it names something unknown, something that's both a stop and a group, or
+  a group with a stop that's on no run. A stop that's only on set-aside runs is still known.
+- `--from` and `--to` may share stops, and no rider is counted twice.
+- A percentage may have two decimal places, and the changes that it allows are rounded down.
+- Tables leave out trips that nobody made. Other tables may give the same answer.

@@ -1,0 +1,5 @@
+group,stop
+west,Elm
+west,Oak
+east,Mill
+east,Park
