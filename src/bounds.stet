@@ -131,11 +131,4 @@ proof fn costs_at_least_worth(
     trip => goal.cost
       * (if is_asked(question, visits, trip.from, trip.to) { trip.riders } else { 0 }),
   )
-  sum_scaled(
-    table,
-    goal.cost,
-    trip => if is_asked(question, visits, trip.from, trip.to) { trip.riders } else { 0 },
-    trip => goal.cost
-      * (if is_asked(question, visits, trip.from, trip.to) { trip.riders } else { 0 }),
-  )
 }

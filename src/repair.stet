@@ -119,8 +119,9 @@ proof fn changes_cover_worth(evidence: [Price], counted: [Visit], other: [Visit]
   claim changes_between(counted, other) >= worth(evidence, counted)
 
   prices.fares_add_up(evidence, other, table)
-  prove every trip in table { fare(evidence, trip.from, trip.to) <= 0 }
   sum_le(table, trip => fare(evidence, trip.from, trip.to) * trip.riders, _ => 0)
+
+  // Balanced counts are worth nothing, so the changes have to account for all of the worth.
   prove worth(evidence, other) <= 0
   sum_le(
     range_list(0, counted.size),

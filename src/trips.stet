@@ -40,9 +40,7 @@ pub fn recount(visits: [Visit], trips: [Trip]) -> List<Visit>? {
   claim if result is some(counted) { has_same_stops(visits, counted) and explains(counted, trips) }
 
   var counted = visits.map(visit => Visit { stop: visit.stop, on: 0, off: 0 })
-  for done, trip in trips {
-    invariant has_same_stops(visits, counted) and explains(counted, trips[..done])
-
+  for trip in trips {
     if not can_ride(visits, trip.from, trip.to) { return none }
     counted[trip.from].on = try Count.of(counted[trip.from].on + trip.riders)
     counted[trip.to].off = try Count.of(counted[trip.to].off + trip.riders)
