@@ -69,8 +69,8 @@ with no report if a check fails. It's proved that, for results that pass:
 - A run's two bounds are what their tables add up to, and no table for its repaired counts goes
   below the smallest or above the largest.
 
-**Proved.** Every run is either answered or set aside. It's set aside exactly when its smallest
-repair is more than `--max-repair` allows.
+**Proved.** Every run is either answered or set aside. It's set aside exactly when its checked
+repair has more changes than `--max-repair` allows.
 
 **Only tested.** That the solver always passes its checks, which repair wins a tie, reading the files
 and options, turning names into stops, adding up the runs' bounds, and printing the report. Small
