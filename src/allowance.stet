@@ -37,8 +37,13 @@ pub spec fn permits(allowance: Allowance, counted: [Visit], changes: Int) -> Boo
   }
 }
 
+pub spec fn is_most_permitted(allowance: Allowance, counted: [Visit], most: Int) -> Bool {
+  permits(allowance, counted, most) and not permits(allowance, counted, most + 1)
+}
+
 pub fn Allowance.most_changes(self, counted: [Visit]) -> Int {
   claim every changes: Int { (changes <= result) == permits(self, counted, changes) }
+  claim is_most_permitted(self, counted, result) and result >= 0
 
   match self {
     :changes(most) => most

@@ -2,7 +2,7 @@
 import ./prices { Price, fare, worth, worth_at }
 import ./runs { Visit }
 import ./solver
-import ./trips { Trip, can_ride, explains, has_same_stops, is_ride }
+import ./trips { Trip, can_ride, explains, has_same_stops, is_balanced, is_ride }
 
 // `changes` is the number of riders added to or taken from the counts, all told.
 pub data Repair { visits: List<Visit>, changes: Int }
@@ -27,10 +27,18 @@ pub spec fn needs_at_least(counted: [Visit], changes: Int) -> Bool {
   }
 }
 
+// That many changes are enough to balance the run, and no fewer are.
 pub spec fn is_smallest_change(counted: [Visit], found: Repair) -> Bool {
   has_same_stops(counted, found.visits)
+    and is_balanced(found.visits)
     and found.changes == changes_between(counted, found.visits)
     and needs_at_least(counted, found.changes)
+}
+
+pub spec fn needs_exactly(counted: [Visit], changes: Int) -> Bool {
+  any found: Repair {
+    is_smallest_change(counted, found) and found.changes == changes
+  }
 }
 
 // Pairs as many boardings with alightings as it can, and drops the rest. Making up the missing half

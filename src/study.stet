@@ -1,9 +1,10 @@
 // Answers a question over all the runs. No rider is on two runs, so each is solved alone.
-import ./allowance { Allowance, permits }
+import ./allowance { Allowance, is_most_permitted, permits }
 import ./bounds { Bound, Goal, is_bound }
 import ./question { Question }
-import ./repair { Repair, is_smallest_change, needs_at_least }
+import ./repair { Repair, is_smallest_change, needs_exactly }
 import ./runs { Run }
+import ./trips { is_balanced }
 
 pub data Solved { run: Run, repair: Repair, smallest: Bound, largest: Bound }
 
@@ -38,9 +39,13 @@ pub fn study(all: [Run], question: Question, allowance: Allowance) -> Findings {
   }
 
   claim every aside in result.set_aside {
-    needs_at_least(aside.run.visits, aside.needed)
+    needs_exactly(aside.run.visits, aside.needed)
       and not permits(allowance, aside.run.visits, aside.needed)
+      and is_most_permitted(allowance, aside.run.visits, aside.allowed)
   }
+
+  // However strict the allowance, good counts are never thrown away.
+  claim every aside in result.set_aside { not is_balanced(aside.run.visits) }
 
   var findings = Findings { solved: [], set_aside: [] }
   for run in all {

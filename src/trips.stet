@@ -28,6 +28,10 @@ pub spec fn explains(visits: [Visit], trips: [Trip]) -> Bool {
   }
 }
 
+pub spec fn is_balanced(visits: [Visit]) -> Bool {
+  any table: List<Trip> { explains(visits, table) }
+}
+
 pub fn can_ride(visits: [Visit], from: Size, to: Size) -> Bool {
   claim result == is_ride(visits, from, to)
 
