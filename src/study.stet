@@ -4,6 +4,7 @@ import ./bounds { Bound, Goal, is_bound }
 import ./question { Question }
 import ./repair { Repair, is_smallest_change, needs_exactly }
 import ./runs { Run }
+import ./totals { is_range }
 import ./trips { is_balanced }
 
 pub data Solved { run: Run, repair: Repair, smallest: Bound, largest: Bound }
@@ -21,13 +22,25 @@ pub fn Solved.bound(self, goal: Goal) -> read Bound {
 
 pub fn Findings.riders(self, goal: Goal) -> Int { @solved.sum(each => each.bound(goal).riders) }
 
-spec fn is_solved(solved: Solved, question: Question) -> Bool {
+pub spec fn is_solved(solved: Solved, question: Question) -> Bool {
   is_smallest_change(solved.run.visits, solved.repair)
     and is_bound(solved.repair.visits, question, :smallest, solved.smallest)
     and is_bound(solved.repair.visits, question, :largest, solved.largest)
 }
 
+spec fn is_within(allowance: Allowance, run: Run) -> Bool {
+  any changes: Int {
+    needs_exactly(run.visits, changes) and permits(allowance, run.visits, changes)
+  }
+}
+
 pub fn study(all: [Run], question: Question, allowance: Allowance) -> Findings {
+  claim is_range(result, question, result.riders(:smallest), result.riders(:largest))
+
+  // The totals take in each run that's within the allowance, once, and no other.
+  claim result.solved.map(solved => solved.run) == all.filter(run => is_within(allowance, run))
+  claim result.set_aside.map(aside => aside.run) == all.filter(run => not is_within(allowance, run))
+
   claim result.solved.size + result.set_aside.size == all.size
   claim every run in all {
     (any solved in result.solved { solved.run == run })
@@ -48,9 +61,16 @@ pub fn study(all: [Run], question: Question, allowance: Allowance) -> Findings {
   claim every aside in result.set_aside { not is_balanced(aside.run.visits) }
 
   var findings = Findings { solved: [], set_aside: [] }
-  for run in all {
+  for at, run in all {
+    invariant findings.solved.map(solved => solved.run)
+      == all[..at].filter(done => is_within(allowance, done))
+    invariant findings.set_aside.map(aside => aside.run)
+      == all[..at].filter(done => not is_within(allowance, done))
+
     repaired = repair.repair(run.visits)
     allowed = allowance.most_changes(run.visits)
+    prove needs_exactly(run.visits, repaired.changes)
+    prove is_within(allowance, run) == (repaired.changes <= allowed)
     if repaired.changes > allowed {
       findings.set_aside.push(SetAside { run, needed: repaired.changes, allowed })
     } else {
@@ -60,5 +80,6 @@ pub fn study(all: [Run], question: Question, allowance: Allowance) -> Findings {
     }
   }
 
+  proof totals.bounds_add_up(findings, question)
   findings
 }
