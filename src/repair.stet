@@ -41,6 +41,12 @@ pub spec fn needs_exactly(counted: [Visit], changes: Int) -> Bool {
   }
 }
 
+pub spec fn only_lowers(counted: [Visit], other: [Visit]) -> Bool {
+  has_same_stops(counted, other) and every at in 0..counted.size {
+    other[at].on <= counted[at].on and other[at].off <= counted[at].off
+  }
+}
+
 // Pairs as many boardings with alightings as it can, and drops the rest. Making up the missing half
 // of a trip would take one change too, so it could never do better.
 pub fn repair(counted: [Visit]) -> Repair {
@@ -49,15 +55,35 @@ pub fn repair(counted: [Visit]) -> Repair {
     if explains(counted, table) { result.visits == counted }
   }
 
+  // No rider is invented.
+  claim only_lowers(counted, result.visits)
+  claim result.changes <= counted.sum(visit => visit.on + visit.off)
+
   // Later visits cost more, so that a tie keeps the earlier counts.
   paired = solver.pair_up(counted, (from, to) => u32(from + to))
   visits = trips.recount(counted, paired.trips) else panic("the solver's trips are possible")
+  if raises_a_count(counted, visits) { panic("the solver pairs only riders who were counted") }
+
   changes = count_changes(counted, visits)
   if not rules_out_fewer(paired.cut_prices, counted, changes) {
     panic("the solver's repair is the smallest")
   }
 
+  proof no_changes_when_equal(counted, counted)
+  proof no_changes_when_equal(counted, visits)
+  proof lowering_is_limited(counted, visits)
   Repair { visits, changes }
+}
+
+fn raises_a_count(counted: [Visit], repaired: [Visit]) -> Bool {
+  proved require has_same_stops(counted, repaired)
+  claim result == not only_lowers(counted, repaired)
+
+  for at in 0..counted.size {
+    if repaired[at].on > counted[at].on or repaired[at].off > counted[at].off { return true }
+  }
+
+  false
 }
 
 fn count_changes(a: [Visit], b: [Visit]) -> Int {
@@ -136,4 +162,14 @@ proof fn changes_cover_worth(evidence: [Price], counted: [Visit], other: [Visit]
     at => worth_at(evidence, counted, at),
     at => changes_at(counted, other, at) + worth_at(evidence, other, at),
   )
+}
+
+proof fn no_changes_when_equal(counted: [Visit], other: [Visit]) {
+  require has_same_stops(counted, other)
+  claim (changes_between(counted, other) <= 0) == (other == counted)
+}
+
+proof fn lowering_is_limited(counted: [Visit], other: [Visit]) {
+  require only_lowers(counted, other)
+  claim changes_between(counted, other) <= counted.sum(visit => visit.on + visit.off)
 }

@@ -60,6 +60,9 @@ pub fn study(all: [Run], question: Question, allowance: Allowance) -> Findings {
   // However strict the allowance, good counts are never thrown away.
   claim every aside in result.set_aside { not is_balanced(aside.run.visits) }
 
+  // This is the allowance when none is given.
+  claim if allowance == :share(100) { result.set_aside.is_empty() }
+
   var findings = Findings { solved: [], set_aside: [] }
   for at, run in all {
     invariant findings.solved.map(solved => solved.run)
