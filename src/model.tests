@@ -68,3 +68,55 @@ fn add_balanced(visits: [Visit], first: Int, changes: Int, edit found: List<List
     changed[place / 2] = visit
   }
 }
+
+// For runs that are too long to search. Takes the boardings one at a time from the start, and keeps
+// each that can be given an alighting without losing an earlier one. Then does the same for the
+// alightings.
+pub fn first_come_first_kept(visits: [Visit]) -> List<Visit> {
+  var ons = List<Int>(), offs = List<Int>()
+  for at, visit in visits {
+    ons.grow_by(visit.on, at)
+    offs.grow_by(visit.off, at)
+  }
+
+  kept_ons =
+    those_paired(ons, offs, (from, to) => from < to and visits[from].stop != visits[to].stop)
+  kept_offs =
+    those_paired(offs, ons, (to, from) => from < to and visits[from].stop != visits[to].stop)
+  List.filled_by(visits.size, at => Visit {
+    stop: visits[at].stop,
+    on: kept_ons.count(place => place == at),
+    off: kept_offs.count(place => place == at),
+  })
+}
+
+fn those_paired(seekers: [Int], partners: [Int], fits: fn(Int, Int) -> Bool) -> List<Int> {
+  choices = seekers.map(seeker => partners.map(partner => fits(seeker, partner)))
+  var taken_by = Map<Int, Int>(), paired = List<Int>()
+  for seeker, place in seekers {
+    var tried = Set<Int>()
+    if find_partner(seeker, choices, edit taken_by, edit tried) { paired.push(place) }
+  }
+
+  paired
+}
+
+// Takes a free partner, or one whose holder can find another.
+fn find_partner(
+  seeker: Int,
+  choices: [List<Bool>],
+  edit taken_by: Map<Int, Int>,
+  edit tried: Set<Int>,
+) -> Bool {
+  for partner, fits in choices[seeker] {
+    if not fits or tried.has(partner) { continue }
+    tried.add(partner)
+    if not taken_by.has(partner)
+        or find_partner(taken_by[partner], choices, edit taken_by, edit tried) {
+      taken_by[partner] = seeker
+      return true
+    }
+  }
+
+  false
+}

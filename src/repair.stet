@@ -1,6 +1,8 @@
 // Changes a run's counts, as little as possible, so that some trip table explains them.
+part ties
+
 import ./prices { Price, fare, worth, worth_at }
-import ./runs { Visit }
+import ./runs { Count, Visit }
 import ./solver
 import ./trips { Trip, can_ride, explains, has_same_stops, is_balanced, is_ride }
 
@@ -59,6 +61,8 @@ pub fn repair(counted: [Visit]) -> Repair {
   claim only_lowers(counted, result.visits)
   claim result.changes <= counted.sum(visit => visit.on + visit.off)
 
+  claim keeps_earliest(counted, result.visits)
+
   // Later visits cost more, so that a tie keeps the earlier counts.
   paired = solver.pair_up(counted, (from, to) => u32(from + to))
   visits = trips.recount(counted, paired.trips) else panic("the solver's trips are possible")
@@ -69,6 +73,15 @@ pub fn repair(counted: [Visit]) -> Repair {
     panic("the solver's repair is the smallest")
   }
 
+  // Counts that weren't changed have no tie to settle.
+  if visits != counted {
+    evidence = solver.tie_prices(counted, visits, paired.trips)
+    if not rules_out_earlier(evidence, counted, visits, paired.trips) {
+      panic("the solver's repair keeps the earliest counts")
+    }
+  }
+
+  proof unchanged_is_earliest(counted)
   proof no_changes_when_equal(counted, counted)
   proof no_changes_when_equal(counted, visits)
   proof lowering_is_limited(counted, visits)
@@ -146,17 +159,23 @@ fn check_fares(evidence: [Price], visits: [Visit]) -> Bool {
   true
 }
 
+proof fn balanced_is_worthless(evidence: [Price], counted: [Visit], other: [Visit], table: [Trip]) {
+  require evidence.size == counted.size, no_fare_is_above_zero(evidence, counted)
+  require has_same_stops(counted, other), explains(other, table)
+  claim worth(evidence, other) <= 0
+
+  prices.fares_add_up(evidence, other, table)
+  sum_le(table, trip => fare(evidence, trip.from, trip.to) * trip.riders, _ => 0)
+}
+
 proof fn changes_cover_worth(evidence: [Price], counted: [Visit], other: [Visit], table: [Trip]) {
   require evidence.size == counted.size, no_fare_is_above_zero(evidence, counted)
   require every price in evidence { -1 <= price.on <= 1 and -1 <= price.off <= 1 }
   require has_same_stops(counted, other), explains(other, table)
   claim changes_between(counted, other) >= worth(evidence, counted)
 
-  prices.fares_add_up(evidence, other, table)
-  sum_le(table, trip => fare(evidence, trip.from, trip.to) * trip.riders, _ => 0)
-
   // Balanced counts are worth nothing, so the changes have to account for all of the worth.
-  prove worth(evidence, other) <= 0
+  balanced_is_worthless(evidence, counted, other, table)
   sum_le(
     range_list(0, counted.size),
     at => worth_at(evidence, counted, at),

@@ -56,6 +56,30 @@ fn never_rises(before: [Visit], after: [Visit]) -> Bool {
   every at, visit in after { visit.on <= before[at].on and visit.off <= before[at].off }
 }
 
+type Several = Int where 0 <= it <= 9
+
+test "a long run keeps each rider who can be kept without losing an earlier one" (
+  run: [(Stop, Several, Several); 20],
+  loops: Bool,
+) {
+  counted = List.filled_by(run.size, at => {
+    (stop, on, off) = run[at]
+    Visit { stop: if loops { stop.name } else { "{at}" }, on, off }
+  })
+
+  for size in 5..=counted.size by 5 {
+    expect repair(counted[..size]).visits == model.first_come_first_kept(counted[..size])
+  }
+}
+
+test "a tie among the largest counts keeps the earlier one" {
+  most = runs.max_count
+  expect repair(route("abc", [most - 1, most, 0], [0, 0, most])).visits
+    == route("abc", [most - 1, 1, 0], [0, 0, most])
+  expect repair(route("abc", [most, 0, 0], [0, most - 1, most])).visits
+    == route("abc", [most, 0, 0], [0, most - 1, 1])
+}
+
 type Small = Int where -2 <= it <= 2
 
 test "no prices vouch for a repair that's larger than it need be" (a: [Small; 3], b: [Small; 3]) {

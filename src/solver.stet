@@ -55,24 +55,58 @@ pub fn pair_up(visits: [Visit], cost: fn(Size, Size) -> u32) -> Pairing {
 // exactly its cost. They're distances in the network of all the ways to move a rider.
 pub fn cost_prices(visits: [Visit], cheapest: [Trip], cost: fn(Size, Size) -> i32) -> List<Price> {
   size = visits.size
-  var edges = List<(Int, Int)>(), costs = List<i32>()
-  for (from, to) in possible_rides(visits) {
-    edges.push((from, size + to))
-    costs.push(cost(from, to))
+  distances = Moves.between_rides(visits, cheapest, cost).distances(2 * size)
+  List.filled_by(size, at => Price { on: -distances[at], off: distances[size + at] })
+}
+
+// Returns the prices that ties.stet asks for. Here a move may also put back a rider who was dropped
+// from a count, or drop one who was kept, by way of one more node.
+pub fn tie_prices(counted: [Visit], repaired: [Visit], kept: [Trip]) -> List<Price> {
+  size = counted.size
+  outside = 2 * size
+  var moves = Moves.between_rides(counted, kept, (_, _) => 0)
+  for at, visit in repaired {
+    weight = i32(size - at)
+    if visit.on < counted[at].on { moves.add(outside, at, -weight) }
+    if visit.on > 0 { moves.add(at, outside, weight) }
+    if visit.off < counted[at].off { moves.add(size + at, outside, -weight) }
+    if visit.off > 0 { moves.add(outside, size + at, weight) }
   }
 
-  for trip in cheapest {
-    edges.push((size + trip.to, trip.from))
-    costs.push(-cost(trip.from, trip.to))
+  distances = moves.distances(outside + 1)
+  List.filled_by(size, at => Price {
+    on: distances[outside] - distances[at],
+    off: distances[size + at] - distances[outside],
+  })
+}
+
+// The ways to change a table by one rider, as edges, with what each would cost.
+type Moves { edges: List<(Int, Int)> = [], costs: List<i32> = [] }
+
+// A rider can be put on any ride, or taken off one of the table's trips.
+fn Moves.between_rides(visits: [Visit], table: [Trip], cost: fn(Size, Size) -> i32) -> Moves {
+  var moves = Moves {}
+  for (from, to) in possible_rides(visits) { moves.add(from, visits.size + to, cost(from, to)) }
+  for trip in table {
+    moves.add(visits.size + trip.to, trip.from, -cost(trip.from, trip.to))
   }
 
-  network = graph.Network.from_edges(2 * size, edges) else panic("a run has under 2^30 rides")
-  paths = network.bellman_ford(List.filled_by(2 * size, node => node), costs) catch _ {
+  moves
+}
+
+fn Moves.add(edit self, from: Int, to: Int, cost: i32) {
+  @edges.push((from, to))
+  @costs.push(cost)
+}
+
+// Returns the cost of the cheapest path to each node, starting anywhere.
+fn Moves.distances(self, nodes: Size) -> List<Int> {
+  network = graph.Network.from_edges(nodes, @edges) else panic("a run has under 2^30 rides")
+  paths = network.bellman_ford(List.filled_by(nodes, node => node), @costs) catch _ {
     panic("no exchange of riders makes the cheapest table cheaper")
   }
 
-  distances = List.filled_by(2 * size, node => paths.cost(node) else panic("each node is a start"))
-  List.filled_by(size, at => Price { on: -distances[at], off: distances[size + at] })
+  List.filled_by(nodes, node => paths.cost(node) else panic("each node is a start"))
 }
 
 fn possible_rides(visits: [Visit]) -> List<(Size, Size)> {
