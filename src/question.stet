@@ -19,13 +19,50 @@ pub fn NameError.message(self) -> Text {
   }
 }
 
+spec fn is_served(all: [Run], stop: Text) -> Bool {
+  any run in all {
+    any visit in run.visits { visit.stop == stop }
+  }
+}
+
+// Each name is a stop or a group, but not both, and a group has only stops that are on some run.
+pub spec fn are_clear(names: [Text], all: [Run], groups: Groups) -> Bool {
+  every name in names {
+    is_served(all, name) != groups.has(name)
+      and if groups.get(name) is some(members) {
+        every stop in members { is_served(all, stop) }
+      }
+  }
+}
+
+// The stops are those that are named, or are in a group that's named, and no others.
+pub spec fn stand_for(names: [Text], groups: Groups, stops: Set<Text>) -> Bool {
+  every stop: Text {
+    stops.has(stop) == any name in names { takes_in(name, groups, stop) }
+  }
+}
+
+spec fn takes_in(name: Text, groups: Groups, stop: Text) -> Bool {
+  if groups.get(name) is some(members) { members.has(stop) } else { name == stop }
+}
+
 // A name that matches nothing is refused, since a slip in one would quietly lower the answers.
 pub fn ask(all: [Run], groups: Groups, from: [Text], to: [Text], both_ways: Bool) -> Question {
-  var served = Set<Text>()
-  for run in all {
-    for visit in run.visits { served.add(visit.stop) }
+  claim succeeds == (are_clear(from, all, groups) and are_clear(to, all, groups))
+  claim if succeeds {
+    stand_for(from, groups, result.from)
+      and stand_for(to, groups, result.to)
+      and result.both_ways == both_ways
   }
 
+  // A stop that no bus called at is never answered for as though nobody had used it.
+  claim if succeeds {
+    every stop: Text {
+      if result.from.has(stop) or result.to.has(stop) { is_served(all, stop) }
+    }
+  }
+
+  served = stops_served(all)
   Question {
     from: stops_named(from, groups, served),
     to: stops_named(to, groups, served),
@@ -33,7 +70,26 @@ pub fn ask(all: [Run], groups: Groups, from: [Text], to: [Text], both_ways: Bool
   }
 }
 
+fn stops_served(all: [Run]) -> Set<Text> {
+  claim every stop: Text { result.has(stop) == is_served(all, stop) }
+
+  var served = Set<Text>()
+  for run in all {
+    for visit in run.visits { served.add(visit.stop) }
+  }
+
+  served
+}
+
 fn stops_named(names: [Text], groups: Groups, served: Set<Text>) -> Set<Text> {
+  claim if succeeds { stand_for(names, groups, result) }
+  claim succeeds == every name in names {
+    served.has(name) != groups.has(name)
+      and if groups.get(name) is some(members) {
+        every stop in members { served.has(stop) }
+      }
+  }
+
   var stops = Set<Text>()
   for name in names {
     if groups.get(name) is some(members) {
