@@ -27,36 +27,96 @@ pub fn SheetError.message(self) -> Text {
   "line {@line}: {reason}"
 }
 
-// Reads a sheet with a row for each visit. A name that comes back after another run's rows is
-// refused, since it's likelier to be another day's run than more of the same one.
+// What one row of the counts says.
+data Entry { run: Text, visit: Visit }
+
+spec fn entries_of(all: [Run]) -> List<Entry> {
+  all.flat_map(run => run.visits.map(visit => Entry { run: run.name, visit }))
+}
+
+// No run is empty, and none is in two pieces.
+spec fn are_whole(all: [Run]) -> Bool {
+  every at, run in all {
+    run.visits.size > 0 and every earlier in 0..at { all[earlier].name != run.name }
+  }
+}
+
+// Reads a sheet with a row for each visit.
 pub fn read_runs(text: Str) -> List<Run> {
-  var all = List<Run>(), names = Set<Text>()
+  // Every row that's read becomes one visit of the run that it names, in order.
+  claim if succeeds {
+    entries_of(result) == read_entry.calls.filter_map(call => call.result)
+  }
+
+  claim if succeeds { are_whole(result) }
+  claim if succeeds { read_entry never failed }
+
+  var gathered = Gathered {}
   for_each_row(text, ["run", "stop", "on", "off"], row => {
-    name = cell(row, "run")
-    visit = Visit { stop: cell(row, "stop"), on: count(row, "on"), off: count(row, "off") }
-    if all.last()?.name != name {
-      if names.has(name) {
-        fail SheetError { line: row.line, problem: :split_run(name) }
-      }
-
-      names.add(name)
-      all.push(Run { name, visits: [] })
-    }
-
-    all[all.size - 1].visits.push(visit)
+    gathered.add(read_entry(row), row.line)
   })
 
-  all
+  gathered.all
+}
+
+// The runs in the rows so far.
+type Gathered { all: List<Run> = [], names: Set<Text> = Set() }
+  claim are_whole(@all)
+  claim every name: Text {
+    @names.has(name) == any run in @all { run.name == name }
+  }
+
+// A name that comes back after another run's rows is refused, since it's likelier to be another
+// day's run than more of the same one.
+fn Gathered.add(edit self, take entry: Entry, line: Int) {
+  claim if succeeds { entries_of(@all) == entries_of(old @all) + [old entry] }
+  claim fails == any at, run in old @all { run.name == old entry.run and at < old @all.size - 1 }
+
+  if @all.last()?.name != entry.run {
+    if @names.has(entry.run) { fail SheetError { line, problem: :split_run(entry.run) } }
+
+    @names.add(entry.run)
+    @all.push(Run { name: entry.run, visits: [] })
+  }
+
+  @all[@all.size - 1].visits.push(entry.visit)
+}
+
+fn read_entry(row: csv.Reader) -> Entry {
+  Entry {
+    run: cell(row, "run"),
+    visit: Visit { stop: cell(row, "stop"), on: count(row, "on"), off: count(row, "off") },
+  }
+}
+
+// What one row of the groups says.
+data Member { group: Text, stop: Text }
+
+spec fn has_member(groups: Groups, member: Member) -> Bool {
+  groups.get(member.group) is some(stops) and stops.has(member.stop)
 }
 
 // Reads a sheet with a row for each stop of each group, in any order.
 pub fn read_groups(text: Str) -> Groups {
+  claim if succeeds {
+    every member: Member {
+      has_member(result, member) == read_member.calls.any(call => call.result == member)
+    }
+  }
+
+  claim if succeeds { read_member never failed }
+
   var groups: Groups = Map()
   for_each_row(text, ["group", "stop"], row => {
-    groups.get_or_insert(cell(row, "group"), []).push(cell(row, "stop"))
+    Member { group, stop } = read_member(row)
+    groups.get_or_insert(group, []).push(stop)
   })
 
   groups
+}
+
+fn read_member(row: csv.Reader) -> Member {
+  Member { group: cell(row, "group"), stop: cell(row, "stop") }
 }
 
 fn for_each_row(text: Str, columns: [Str], handle: fn(csv.Reader) fails SheetError) {

@@ -1,3 +1,4 @@
+import random
 import tasks
 
 const header = "run,stop,on,off\n"
@@ -47,6 +48,81 @@ test "each other mistake is refused, with its line" {
   expect read_runs("run,stop,on,On,off\n") fails SheetError {
     line: 1,
     problem: :malformed(:duplicate_column),
+  }
+}
+
+// These differ only in ways that a careless reader would lose.
+table Name | spelling: Str {
+  plain    | "Elm"
+  lower    | "elm"
+  longer   | "Elm St"
+  awkward  | "Elm, \"Süd\"; 2"
+}
+
+table Divider | separator: csv.Separator {
+  comma       | ','
+  semicolon   | ';'
+  tab         | '\t'
+  bar         | '|'
+}
+
+// Writes the rows, of which the first is the header, with their columns in a shuffled order.
+fn sheet_of(rows: [List<Text>], divider: Divider, seed: u16) -> Text {
+  var order = List.filled_by(rows[0].size, at => at), rng = random.new(seed)
+  rng.shuffle(edit order)
+
+  var writer = csv.Writer.for_programs(divider.separator)
+  for row in rows { writer.write_row(order.map(at => " {row[at]} ")) }
+  writer.take_text()
+}
+
+type Stretch = List<(Name, Count, Count)> where 1 <= it.size <= 12
+type Stretches = List<(Name, Stretch)> where 1 <= it.size <= 4
+
+test "any runs read back as they were written, unless a name comes back" (
+  stretches: Stretches,
+  divider: Divider,
+  seed: u16,
+) {
+  var rows: List<List<Text>> = [["Run", "stop", "ON", "off", "note"]]
+  var written = List<Run>(), mistake: SheetError? = none
+  for (name, stretch) in stretches {
+    if written.last()?.name == name.spelling { continue }
+    if mistake is none and written.any(run => run.name == name.spelling) {
+      mistake = SheetError { line: rows.size + 1, problem: :split_run(name.spelling) }
+    }
+
+    visits = stretch.map(((stop, on, off)) => Visit { stop: stop.spelling, on, off })
+    for visit in visits {
+      rows.push([name.spelling, visit.stop, "{visit.on}", "{visit.off}", ""])
+    }
+
+    rows.push(["", "", "", "", ""])
+    written.push(Run { name: name.spelling, visits })
+  }
+
+  sheet = sheet_of(rows, divider, seed)
+  if mistake is some(expected) {
+    expect refusal(sheet) == expected.message()
+  } else {
+    expect read_runs(sheet) == written
+  }
+}
+
+type Members = List<(Name, Name)> where it.size > 0
+
+test "each group has just the stops in its own rows" (
+  members: Members,
+  divider: Divider,
+  seed: u16,
+) {
+  var rows: List<List<Text>> = [["group", "stop"]]
+  for (group, stop) in members { rows.push([group.spelling, stop.spelling]) }
+
+  groups = read_groups(sheet_of(rows, divider, seed))
+  for name in Name.all {
+    stops = members.filter(((group, _)) => group == name).map(((_, stop)) => "{stop.spelling}")
+    expect groups.get(name.spelling) == if stops.is_empty() { none } else { some(stops) }
   }
 }
 
