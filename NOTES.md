@@ -31,7 +31,8 @@
 - A run's name that comes back after another run's rows is refused.
 - Columns may be in any order and case, and others are ignored, even a date or a sequence number.
   Commas, semicolons, tabs or bars may separate them. Files are UTF-8, and empty rows are skipped.
-- Cells are trimmed of spaces. Otherwise names have to match exactly, including their case.
+- Cells are trimmed of spaces, including no-break and other Unicode ones. Otherwise names have to
+  match exactly, including their case.
 - A question is refused if it names something unknown, something that's both a stop and a group, or
   a group with a stop that's on no run. A stop that's only on set-aside runs is still known.
 - `--from` and `--to` may share stops, and no rider is counted twice.

@@ -1,5 +1,6 @@
 // Reads the analyst's CSV files.
 import csv
+import unicode
 import ./question { Groups }
 import ./runs { Count, Run, Visit }
 
@@ -122,7 +123,7 @@ fn read_member(row: csv.Reader) -> Member {
 fn for_each_row(text: Str, columns: [Str], handle: fn(csv.Reader) fails SheetError) {
   {
     var reader = csv.named_reader(text, csv.guess_separator(text))
-    reader.rename_columns(name => name.trim().lower_ascii())
+    reader.rename_columns(name => unicode.trim(name).lower_ascii())
     header_line = reader.line
     for column in columns {
       if not reader.names.any(name => name == column) {
@@ -133,7 +134,7 @@ fn for_each_row(text: Str, columns: [Str], handle: fn(csv.Reader) fails SheetErr
     var has_rows = false
     while reader.next() {
       // Spreadsheets export an empty row as its separators alone.
-      if reader.row.all(cell => cell.is_blank()) { continue }
+      if reader.row.all(cell => unicode.trim(cell).is_empty()) { continue }
       handle(reader)
       has_rows = true
     }
@@ -146,7 +147,7 @@ fn for_each_row(text: Str, columns: [Str], handle: fn(csv.Reader) fails SheetErr
 
 // A blank count isn't taken as 0, since it may mean that the counter was broken.
 fn cell(row: csv.Reader, column: Str) -> Text {
-  text = (row.get(column) else panic("the header has the column")).trim()
+  text = unicode.trim(row.get(column) else panic("the header has the column"))
   if text.is_empty() { fail SheetError { line: row.line, problem: :blank(column) } }
   text
 }

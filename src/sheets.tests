@@ -23,6 +23,15 @@ test "a spreadsheet's export reads the same as a plain file" {
   expect read_runs(exported) == read_runs("{header}1,\"Elm, North\",2,0\n1,Oak,0,2\n")
 }
 
+test "a no-break space beside a name doesn't make another stop, run or group" {
+  space = each("\u{a0}", "\u{202f}", "\u{3000}")
+  expect read_runs("run,stop{space},on,off\n1,Elm{space},2,0\n{space},,,\n{space}1,Oak,0,2\n")
+    == read_runs("{header}1,Elm,2,0\n1,Oak,0,2\n")
+  expect read_groups("group,stop\nwest,Elm\nwest{space},Oak\n")
+    == read_groups("group,stop\nwest,Elm\nwest,Oak\n")
+  expect refusal("{header}1,{space},1,0") == "line 2: the stop cell is blank"
+}
+
 test "a count is a whole number in range" {
   expect read_runs("{header}1,Elm,1000000000,0")[0].visits[0].on == 1_000_000_000
 
