@@ -84,6 +84,13 @@ fn Gathered.add(edit self, take entry: Entry, line: Int) {
 }
 
 fn read_entry(row: csv.Reader) -> Entry {
+  claim if succeeds {
+    has_name(row, "run", result.run)
+      and has_name(row, "stop", result.visit.stop)
+      and has_count(row, "on", result.visit.on)
+      and has_count(row, "off", result.visit.off)
+  }
+
   Entry {
     run: cell(row, "run"),
     visit: Visit { stop: cell(row, "stop"), on: count(row, "on"), off: count(row, "off") },
@@ -117,6 +124,10 @@ pub fn read_groups(text: Str) -> Groups {
 }
 
 fn read_member(row: csv.Reader) -> Member {
+  claim if succeeds {
+    has_name(row, "group", result.group) and has_name(row, "stop", result.stop)
+  }
+
   Member { group: cell(row, "group"), stop: cell(row, "stop") }
 }
 
@@ -143,6 +154,14 @@ fn for_each_row(text: Str, columns: [Str], handle: fn(csv.Reader) fails SheetErr
   } catch csv.ParseError(e) {
     fail SheetError { line: e.line, problem: :malformed(e.kind) }
   }
+}
+
+spec fn has_name(row: csv.Reader, column: Str, name: Str) -> Bool {
+  row.get(column) is some(text) and unicode.trim(text) == name and not name.is_empty()
+}
+
+spec fn has_count(row: csv.Reader, column: Str, riders: Int) -> Bool {
+  row.get(column) is some(text) and parsed_int(unicode.trim(text)) == riders
 }
 
 // A blank count isn't taken as 0, since it may mean that the counter was broken.
