@@ -38,6 +38,26 @@ fn read_groups(file: cli.File?) -> Groups {
 }
 
 fn run(options: Options) {
+  // The report is about the question that was asked, under the allowance that was given.
+  claim before question.ask(_, _, from, to, both_ways) {
+    from == options.from and to == options.to and both_ways == options.both_ways
+  }
+
+  claim before study.study(studied, posed, limit) {
+    (last sheets.read_runs returned counted and counted == studied)
+      and (last question.ask returned resolved and identical(resolved, posed))
+      and limit == options.max_repair
+  }
+
+  claim before report.write(reported, found, _) {
+    any study.study(_, posed, _) returned answer { identical(posed, reported) and answer == found }
+  }
+
+  // A mistake never turns into an answer.
+  claim before report.write(_, _, _) {
+    sheets.read_runs never failed and sheets.read_groups never failed and question.ask never failed
+  }
+
   all = read_sheet(options.counts.path(), options.counts.text(), sheets.read_runs)
   groups = read_groups(options.groups)
   asked = question.ask(all, groups, options.from, options.to, options.both_ways) catch e {

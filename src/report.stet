@@ -32,6 +32,16 @@ fn heading(question: Question) -> Text {
 fn stop_list(stops: Set<Text>) -> Text { replace_control_chars(stops.keys().join(", ")) }
 
 fn answers(findings: Findings) -> Text {
+  claim if not findings.solved.is_empty() {
+    result.starts_with(
+      "\nSmallest possible: ".bytes
+        + decimal_with_commas(findings.riders(:smallest))
+        + "\nLargest possible:  ".bytes
+        + decimal_with_commas(findings.riders(:largest))
+        + "\n".bytes
+    )
+  }
+
   if findings.solved.is_empty() {
     return "\nThere's no answer, since every run was set aside.\n"
   }
