@@ -1,5 +1,6 @@
 // These tests run the real main on a simulated machine.
 import server/scenarios { CommandResult, run_command, start_command, write_file }
+import ./model { Few, Stop }
 
 const counts = """
   run,stop,on,off
@@ -177,5 +178,58 @@ test "a reader that goes away ends the tool with 141" with scenarios {
     process = start_command("counts.csv {elm_to_mill}")
     process.close_output()
     expect process.wait_for_exit(1m) == 141
+  })
+}
+
+type Day = List<[(Stop, Few, Few); 5]> where 1 <= it.size <= 4
+type Stops = List<Stop> where 1 <= it.size <= 4
+type WholePercent = Int where 0 <= it <= 100
+
+test "the answers and the runs set aside are the model's" (
+  day: Day,
+  from: Stops,
+  to: Stops,
+  both_ways: Bool,
+  strictness: WholePercent,
+) with scenarios {
+  percent = 100 - strictness
+
+  // This run is always kept, and makes every stop known.
+  var sheet = "run,stop,on,off\n" + Stop.all.map(stop => "empty,{stop.name},0,0\n").join("")
+  var smallest = 0, largest = 0, set_aside = List<Text>()
+  for number, counted in day {
+    visits = model.visits_of(counted)
+    for visit in visits { sheet.add("r{number},{visit.stop},{visit.on},{visit.off}\n") }
+
+    repaired = model.first_come_first_kept(visits)
+    size = visits.sum(visit => visit.on + visit.off)
+    needed = size - repaired.sum(visit => visit.on + visit.off)
+    if needed * 100 > percent * size {
+      set_aside.push("r{number} {needed} {percent * size / 100}")
+      continue
+    }
+
+    answers = model.every_story(repaired).map(story => story.count(rider => {
+      (start, end) = (counted[rider.from].0, counted[rider.to].0)
+      (from.has(start) and to.has(end)) or (both_ways and from.has(end) and to.has(start))
+    }))
+
+    smallest += answers.min() else panic("a repaired run has a story")
+    largest += answers.max() else panic("a repaired run has a story")
+  }
+
+  members = from.map(stop => "here,{stop.name}\n") + to.map(stop => "there,{stop.name}\n")
+  direction = if both_ways { " --both-ways" } else { "" }
+  with_tool(() => {
+    write_file("ends.csv", "group,stop\n" + members.join(""))
+    outcome = run_command(
+      "- --groups ends.csv --from here --to there --max-repair {percent}%{direction}",
+      input: sheet,
+    )
+
+    expect outcome.exit_code == 0
+    expect outcome.stdout.contains("Smallest possible: {smallest}\nLargest possible:  {largest}\n")
+    rows = outcome.stdout.lines().filter(line => line.starts_with("r"))
+    expect rows.map(row => row.words().list().join(" ")) == set_aside
   })
 }
