@@ -25,5 +25,11 @@ expect_text out 'Smallest possible: 1'
 expect_exit 2 "$PROGRAM" missing --from Elm --to Oak
 expect_text err 'no such file or folder'
 
+# A report that didn't fit on the disk mustn't pass for a whole one.
+if [ -c /dev/full ]; then
+  expect_exit 3 sh -c '"$PROGRAM" counts.csv --from Elm --to Oak > /dev/full'
+  expect_text err 'the output is incomplete'
+fi
+
 expect_exit 0 "$PROGRAM" --help
 expect_text out usage
