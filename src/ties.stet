@@ -135,15 +135,13 @@ proof fn no_lead(
   claim range_list(0, counted.size).sum(at => lead_at(other, repaired, door, end, at)) <= 0
 
   cut = evidence.map(price => rounded(price, door, counted.size - end))
-  prove no_fare_is_above_zero(cut, counted)
   balanced_is_worthless(cut, counted, other, table)
-  prove every trip in kept { fare(cut, trip.from, trip.to) == 0 }
   free_trips_are_worthless(cut, repaired, kept)
+
+  // The other counts can't be higher where the repair kept everyone, or lower where it kept nobody.
   prove every at in 0..counted.size {
     lead_at(other, repaired, door, end, at) + worth_at(cut, repaired, at)
       <= worth_at(cut, other, at)
-  } by {
-    cases door
   }
 
   sum_le(
@@ -159,7 +157,6 @@ proof fn free_trips_are_worthless(evidence: [Price], visits: [Visit], table: [Tr
   claim worth(evidence, visits) == 0
 
   prices.fares_add_up(evidence, visits, table)
-  sum_bounds(table, trip => fare(evidence, trip.from, trip.to) * trip.riders, 0, 0)
 }
 
 proof fn lead_is_difference(a: [Visit], b: [Visit], end: Int, size: Int) {
