@@ -39,8 +39,12 @@ fn read_groups(file: cli.File?) -> Groups {
 
 fn run(options: Options) {
   // The report is about the question that was asked, under the allowance that was given.
-  claim before question.ask(_, _, from, to, both_ways) {
-    from == options.from and to == options.to and both_ways == options.both_ways
+  claim before question.ask(searched, known, from, to, both_ways) {
+    (last sheets.read_runs returned counted and counted == searched)
+      and (last read_groups returned listed and identical(listed, known))
+      and from == options.from
+      and to == options.to
+      and both_ways == options.both_ways
   }
 
   claim before study.study(studied, posed, limit) {
