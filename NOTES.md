@@ -11,16 +11,20 @@
 - **May a rider go all the way round a loop?** The spec says that nobody gets off at the stop where
   they boarded. Here that also holds when a run serves the stop a second time. To allow such a trip,
   give the second visit its own name.
+- **Should a stop that's misspelled in the counts be refused?** There's no list of stops to hold it
+  against, so "Oak" on one run and "oak" on another are two stops, and a question about one leaves
+  out the other's riders. Rule 6 can't catch that today.
 
 ## Rules that must always hold
 
 1. Every trip table has whole riders, and matches the repaired counts exactly.
 2. Nobody gets off before boarding, or at the stop where they boarded.
-3. My counts are changed as little as possible, and a run that balances isn't changed at all.
+3. My counts are changed as little as possible, and a run that balances isn't changed at all. No
+   count is ever raised, and a tie keeps the counts at earlier stops.
 4. No trip table has fewer of the riders I asked about than the smallest answer, or more than the
    largest, and each answer is what its own table adds up to.
-5. A run is set aside exactly when it needs more repair than I allow. It's then reported, and adds
-   nothing to the answers.
+5. A run is set aside exactly when it needs more repair than I allow. It's then reported, with
+   just how many changes it needs and how many I allowed, and adds nothing to the answers.
 6. A mistake in my counts or my question is refused, and never turns into a plausible answer.
 
 ## Other rules that a user would notice

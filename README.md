@@ -65,14 +65,37 @@ with no report if a check fails. It's proved that, for results that pass:
 
 - Each trip table has whole riders and matches the repaired counts exactly, and in it nobody gets
   off before boarding or at the stop where they boarded.
-- No repair has fewer changes, and a run that balances is left as it was.
+- The repaired counts balance, no repair has fewer changes, and a run that balances is left as it
+  was.
+- A repair never raises a count. Up to any stop, no other repair that only lowers counts keeps more
+  boardings, or more alightings.
 - A run's two bounds are what their tables add up to, and no table for its repaired counts goes
   below the smallest or above the largest.
+- The same holds for the two answers over all runs, whichever table is chosen for each. They take
+  in every run that's within `--max-repair`, once, and no other.
+- Every other run is set aside. Its "Changes needed" are enough to balance it and no fewer are, and
+  its "Allowed" is the most that the limit permits. A run that balances is never set aside, and nor
+  is any run at 100%.
 
-**Proved.** Every run is either answered or set aside. It's set aside exactly when its checked
-repair has more changes than `--max-repair` allows.
+**Proved, with no check to pass.**
 
-**Only tested.** That the solver always passes its checks, which repair wins a tie, reading the files
-and options, turning names into stops, adding up the runs' bounds, and printing the report. Small
-runs are compared with a search of every possibility, and test/large.py audits the printed tables of
-large ones.
+- Each row that's read becomes one visit of the run that it names, in order, with the names and
+  counts from its own columns. A row that brings back an earlier run's name is refused. A group has
+  just the stops in its rows. This starts from the rows that the CSV reader hands over.
+- A question is accepted exactly when each name is a stop or a group but not both, and each stop of
+  a named group is on some run. It's then about just the stops that those names stand for.
+- The report is given the findings for those runs, that question and the limit in the options, and
+  there's no report once a sheet or a name has been refused. The text of its "Smallest possible"
+  and "Largest possible" lines has the two answers. The proofs stop there, before anything is
+  printed.
+
+**Only tested.**
+
+- That the solver always passes its checks. Repairs are compared with a search of every possibility
+  on runs of up to 4 visits, and with a rider-by-rider model on up to 20. Bounds are compared with a
+  search on runs of 7.
+- Reading the options, splitting a file into rows and cells, skipping only the empty rows, and
+  accepting every good sheet. Generated sheets have to read back as they were written.
+- The rest of the report, printing it, the messages and the exit codes. On small runs, the printed
+  answers and set-aside rows are compared with a model's. test/large.py audits the printed tables
+  of large ones, with and without `--both-ways`, `--groups` and a percentage.
