@@ -173,6 +173,18 @@ test "counts that can't be read are refused" with scenarios {
   })
 }
 
+test "a stop that's spelled two ways is refused, and doesn't lose its riders" with scenarios {
+  with_tool(() => {
+    other = each("oak st", "Oak\u{a0}St", "Oak  St")
+    input = "run,stop,on,off\n1,Elm,5,0\n1,Oak St,0,5\n2,Elm,7,0\n2,{other},0,7\n"
+    write_file("ends.csv", "group,stop\nend,Oak St\n")
+    expect run_command("- --groups ends.csv --from Elm --to end", input: input) == refused(
+      "-: line 5: \"{other}\" looks like \"Oak St\" on line 3, so make them the same or plainly "
+        + "different"
+    )
+  })
+}
+
 test "a reader that goes away ends the tool with 141" with scenarios {
   with_tool(() => {
     process = start_command("counts.csv {elm_to_mill}")
