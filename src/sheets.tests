@@ -135,6 +135,58 @@ test "each group has just the stops in its own rows" (
   }
 }
 
+// Part of a name, in two spellings that a person takes for the same. No two pieces are alike.
+table Piece  | usual: Str | other: Str {
+  capital    | "o"        | "O"
+  wide       | "e"        | "\u{ff45}"
+  accent     | "é"        | "E\u{301}"
+  no_break   | "a b"      | "a\u{a0}b"
+  two_spaces | "c d"      | "c  d"
+  line_break | "f g"      | "f\ng"
+  no_space   | "fg"       | "f\u{ad}g"
+  zero_width | "h i"      | "h \u{200b} i"
+  direction  | "1"        | "\u{200e}1"
+  control    | "2"        | "2\u{1a}"
+  apostrophe | "'"        | "\u{2019}"
+  quote      | "\""       | "\u{201c}"
+  dash       | "-"        | "\u{2013}"
+}
+
+fn Piece.spelled(self, is_usual: Bool) -> Text {
+  if is_usual { @usual } else { @other }
+}
+
+type Pieces = List<(Piece, Bool, Bool)> where 1 <= it.size <= 5
+
+test "two names are refused just when they look alike and aren't the same" (
+  pieces: Pieces,
+  difference: (Piece, Piece),
+  is_different: Bool,
+) {
+  (ending, other_ending) = (difference.0, if is_different { difference.1 } else { difference.0 })
+  a = pieces.map(((piece, is_usual, _)) => piece.spelled(is_usual)).join("") + ending.usual
+  b = pieces.map(((piece, _, is_usual)) => piece.spelled(is_usual)).join("") + other_ending.usual
+  is_mistake = ending == other_ending and a != b
+
+  // A group's stops are held against the counts instead, when a question names the group.
+  column = each("run", "stop", "group")
+  columns: List<Text> = ["run", "group", "stop", "on", "off"]
+  var rows: List<List<Text>> = [columns]
+  for name in [a, b] {
+    rows.push(columns.map(heading => if heading == column { name } else { "0" }))
+  }
+
+  sheet = sheet_of(rows, :comma, 0)
+  problem = {
+    if column == "group" { _ = read_groups(sheet) } else { _ = read_runs(sheet) }
+    ""
+  } catch e {
+    e.message()
+  }
+
+  if is_mistake { expect problem.contains(" looks like ") } else { expect problem == "" }
+}
+
 test "a damaged sheet is read or refused, with no panic or hang" (position: u16, new_byte: u8?) {
   var input = copy "{header}1,\"Elm, North\",12,0\r\n1,Oak,0,12\n2,Oak,1,0\n".bytes
   index = Int(position) % input.size
