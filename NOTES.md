@@ -11,9 +11,9 @@
 - **May a rider go all the way round a loop?** The spec says that nobody gets off at the stop where
   they boarded. Here that also holds when a run serves the stop a second time. To allow such a trip,
   give the second visit its own name.
-- **Should a stop that's misspelled in the counts be refused?** There's no list of stops to hold it
-  against, so "Oak" on one run and "oak" on another are two stops, and a question about one leaves
-  out the other's riders. Rule 6 can't catch that today.
+- **Should a stop that's misspelled in the counts be refused?** "Oak" beside "oak" is, even if
+  they're meant as two codes. But "Oak" on one run and "Okk" or "Oak St" on another are two stops,
+  and a question about one leaves out the other's riders. Catching that would take a list of stops.
 
 ## Rules that must always hold
 
@@ -37,6 +37,8 @@
   Commas, semicolons, tabs or bars may separate them. Files are UTF-8, and empty rows are skipped.
 - Cells are trimmed of spaces, including no-break and other Unicode ones. Otherwise names have to
   match exactly, including their case.
+- Two stops, two runs or two groups are refused if their names differ only in case, spacing,
+  invisible characters, the style of a quote or a dash, or how a letter is encoded.
 - A question is refused if it names something unknown, something that's both a stop and a group, or
   a group with a stop that's on no run. A stop that's only on set-aside runs is still known.
 - `--from` and `--to` may share stops, and no rider is counted twice.

@@ -3,6 +3,7 @@ import csv
 import unicode
 import ./question { Groups }
 import ./runs { Count, Run, Visit }
+import ./spelling { Spelling, Spellings }
 
 pub data SheetError { line: Int, problem: Problem }
 
@@ -13,6 +14,7 @@ pub type Problem =
   | blank(column: Text)
   | bad_count(column: Text, cell: Text)
   | split_run(Text)
+  | respelled(name: Text, earlier: Spelling)
 
 pub fn SheetError.message(self) -> Text {
   reason: Text = match @problem {
@@ -23,6 +25,9 @@ pub fn SheetError.message(self) -> Text {
     :bad_count(column, cell) =>
       "{column} is \"{cell}\", but must be a whole number from 0 to {runs.max_count.with_commas()}"
     :split_run(name) => "run \"{name}\" appeared earlier, and a run's rows must be together"
+    :respelled(name, earlier) =>
+      "\"{name}\" looks like \"{earlier.name}\" on line {earlier.line}, so make them the same or "
+        + "plainly different"
   }
 
   "line {@line}: {reason}"
@@ -52,9 +57,12 @@ pub fn read_runs(text: Str) -> List<Run> {
   claim if succeeds { are_whole(result) }
   claim if succeeds { read_entry never failed }
 
-  var gathered = Gathered {}
+  var gathered = Gathered {}, run_names = Spellings.new(), stop_names = Spellings.new()
   for_each_row(text, ["run", "stop", "on", "off"], row => {
-    gathered.add(read_entry(row), row.line)
+    entry = read_entry(row)
+    check_spelling(edit run_names, entry.run, row.line)
+    check_spelling(edit stop_names, entry.visit.stop, row.line)
+    gathered.add(entry, row.line)
   })
 
   gathered.all
@@ -114,9 +122,10 @@ pub fn read_groups(text: Str) -> Groups {
 
   claim if succeeds { read_member never failed }
 
-  var groups: Groups = Map()
+  var groups: Groups = Map(), group_names = Spellings.new()
   for_each_row(text, ["group", "stop"], row => {
     Member { group, stop } = read_member(row)
+    check_spelling(edit group_names, group, row.line)
     groups.get_or_insert(group, []).push(stop)
   })
 
@@ -129,6 +138,12 @@ fn read_member(row: csv.Reader) -> Member {
   }
 
   Member { group: cell(row, "group"), stop: cell(row, "stop") }
+}
+
+fn check_spelling(edit spellings: Spellings, name: Str, line: Int) {
+  if spellings.add(name, line) is some(earlier) {
+    fail SheetError { line, problem: :respelled(name, earlier) }
+  }
 }
 
 fn for_each_row(text: Str, columns: [Str], handle: fn(csv.Reader) fails SheetError) {

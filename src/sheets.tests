@@ -63,7 +63,7 @@ test "each other mistake is refused, with its line" {
 // These differ only in ways that a careless reader would lose.
 table Name | spelling: Str {
   plain    | "Elm"
-  lower    | "elm"
+  accented | "Élm"
   longer   | "Elm St"
   awkward  | "Elm, \"Süd\"; 2"
 }
