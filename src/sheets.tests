@@ -60,6 +60,18 @@ test "each other mistake is refused, with its line" {
   }
 }
 
+test "ditto marks in a note don't hide the rows between them" {
+  sheet = """
+    run,stop,on,off,note
+    1,Elm,5,0,rain
+    1,Oak,0,5,"
+    2,Elm,7,0,
+    2,Oak,0,7,"
+    """
+
+  expect refusal(sheet) == "line 3: a quote opens here, and seems to take in the rows below it"
+}
+
 // These differ only in ways that a careless reader would lose.
 table Name | spelling: Str {
   plain    | "Elm"
