@@ -199,6 +199,38 @@ test "two names are refused just when they look alike and aren't the same" (
   if is_mistake { expect problem.contains(" looks like ") } else { expect problem == "" }
 }
 
+type Place = Int where 0 <= it < 5
+data StrayQuotes { opening_row: Place, closing_row: Place, column: Place }
+type Strays = List<StrayQuotes> where 1 <= it.size <= 2
+
+test "with stray quotes anywhere, a sheet is refused or has a visit for each line" (
+  strays: Strays,
+  divider: Divider,
+  note_at: Place,
+) {
+  var columns: List<Text> = ["run", "stop", "on", "off"]
+  columns.insert(note_at, "note")
+  ones: List<Text> = ["1", "1", "1", "1", "1"]
+
+  // A pair may close in the column where it opened, or in any other.
+  for shift in 0..columns.size {
+    var rows: List<List<Text>> = [columns, ones, ones, ones, ones]
+    for stray in strays {
+      rows[stray.opening_row][stray.column].insert(0, "\"")
+      rows[stray.closing_row][(stray.column + shift) % columns.size].add("\"")
+    }
+
+    sheet = rows.map(row => row.join("{Char(divider.separator)}")).join("\n")
+    all = read_runs(sheet) catch _ { continue }
+    expect all.sum(run => run.visits.size) == rows.size - 1
+  }
+}
+
+test "a note may have several lines" {
+  expect read_runs("run,stop,on,off,\"driver's\nnote\"\n1,Elm,2,0,\"late,\nwet, cold, dark\"\n")
+    == read_runs("{header}1,Elm,2,0\n")
+}
+
 test "a damaged sheet is read or refused, with no panic or hang" (position: u16, new_byte: u8?) {
   var input = copy "{header}1,\"Elm, North\",12,0\r\n1,Oak,0,12\n2,Oak,1,0\n".bytes
   index = Int(position) % input.size
