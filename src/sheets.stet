@@ -11,6 +11,7 @@ pub type Problem =
   | malformed(csv.ErrorKind)
   | no_column(Text)
   | no_rows
+  | stray_quote
   | blank(column: Text)
   | bad_count(column: Text, cell: Text)
   | split_run(Text)
@@ -21,6 +22,7 @@ pub fn SheetError.message(self) -> Text {
     :malformed(kind) => "{kind.message()}"
     :no_column(column) => "the header has no column called {column}"
     :no_rows => "there are no rows below the header"
+    :stray_quote => "a quote opens here, and seems to take in the rows below it"
     :blank(column) => "the {column} cell is blank"
     :bad_count(column, cell) =>
       "{column} is \"{cell}\", but must be a whole number from 0 to {runs.max_count.with_commas()}"
@@ -148,7 +150,9 @@ fn check_spelling(edit spellings: Spellings, name: Str, line: Int) {
 
 fn for_each_row(text: Str, columns: [Str], handle: fn(csv.Reader) fails SheetError) {
   {
-    var reader = csv.named_reader(text, csv.guess_separator(text))
+    separator = csv.guess_separator(text)
+    var reader = csv.named_reader(text, separator)
+    check_quotes(reader.names, separator, reader.line)
     reader.rename_columns(name => unicode.trim(name).lower_ascii())
     header_line = reader.line
     for column in columns {
@@ -159,6 +163,8 @@ fn for_each_row(text: Str, columns: [Str], handle: fn(csv.Reader) fails SheetErr
 
     var has_rows = false
     while reader.next() {
+      check_quotes(reader.row, separator, reader.line)
+
       // Spreadsheets export an empty row as its separators alone.
       if reader.row.all(cell => unicode.trim(cell).is_empty()) { continue }
       handle(reader)
@@ -169,6 +175,14 @@ fn for_each_row(text: Str, columns: [Str], handle: fn(csv.Reader) fails SheetErr
   } catch csv.ParseError(e) {
     fail SheetError { line: e.line, problem: :malformed(e.kind) }
   }
+}
+
+// Two stray quotes, such as ditto marks, make one cell of the rows between them. That's valid CSV,
+// but unlike a note of several lines, the cell then holds a whole row's separators.
+fn check_quotes(cells: [Text], separator: csv.Separator, line: Int) {
+  enclosed =
+    cells.sum(cell => if cell.has('\n') { cell.bytes.count(byte => byte == separator) } else { 0 })
+  if enclosed > 0 and enclosed >= cells.size - 1 { fail SheetError { line, problem: :stray_quote } }
 }
 
 spec fn has_name(row: csv.Reader, column: Str, name: Str) -> Bool {
