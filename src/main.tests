@@ -98,6 +98,19 @@ test "a question needs both ends, and real stops" with scenarios {
   })
 }
 
+test "a second --groups or --max-repair is refused, and doesn't replace the first" with scenarios {
+  with_tool(() => {
+    write_file("more.csv", "group,stop\nwest,Oak\n")
+    (options, repeated) = each(
+      ("--groups groups.csv --groups more.csv", "--groups"),
+      ("--groups groups.csv --max-repair 0 --max-repair 10%", "--max-repair"),
+    )
+
+    outcome = run_command("counts.csv --from west --to Mill {options}")
+    expect outcome.exit_code == 2 and outcome.stdout == "" and outcome.stderr.contains(repeated)
+  })
+}
+
 test "a run is kept at the allowance, and set aside just past it" with scenarios {
   with_tool(() => {
     // The pm run counted 11, and needs 1 change.
