@@ -44,5 +44,6 @@
 - A question is refused if it names something unknown, something that's both a stop and a group, or
   a group with a stop that's on no run. A stop that's only on set-aside runs is still known.
 - `--from` and `--to` may share stops, and no rider is counted twice.
+- A second `--groups` or `--max-repair` is refused.
 - A percentage may have two decimal places, and the changes that it allows are rounded down.
 - Tables leave out trips that nobody made. Other tables may give the same answer.

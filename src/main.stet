@@ -81,7 +81,7 @@ fn report_error(exit_code: u8, message: Str) -> u8 {
 }
 
 fn main() -> u8 {
-  options = cli.read<Options>("trips") catch e { return cli.report(e) }
+  options = cli.read<Options>("trips", reject_repeats: true) catch e { return cli.report(e) }
   run(options) catch failure {
     return match failure {
       :all_set_aside => report_error(1, "every run needs more repair than --max-repair allows")
