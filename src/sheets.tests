@@ -23,6 +23,16 @@ test "a spreadsheet's export reads the same as a plain file" {
   expect read_runs(exported) == read_runs("{header}1,\"Elm, North\",2,0\n1,Oak,0,2\n")
 }
 
+test "an empty row is skipped wherever it is, and other columns may share a name" {
+  sheet = each(
+    ",,,\n{header}1,Elm,2,0\n",
+    "{header}1,Elm,2,0\n \n",
+    "run,stop,time,on,time,off\n1,Elm,7:00,2,7:01,0\n",
+  )
+
+  expect read_runs(sheet) == read_runs("{header}1,Elm,2,0\n")
+}
+
 test "a no-break space beside a name doesn't make another stop, run or group" {
   space = each("\u{a0}", "\u{202f}", "\u{3000}")
   expect read_runs("run,stop{space},on,off\n1,Elm{space},2,0\n{space},,,\n{space}1,Oak,0,2\n")
