@@ -140,6 +140,38 @@ test "any runs read back as they were written, unless a name comes back" (
   }
 }
 
+data EmptyRow { before: Place, cells: Place, has_spaces: Bool }
+type EmptyRows = List<EmptyRow> where it.size <= 30
+type OtherColumns = List<Name?> where it.size <= 4
+
+test "no empty rows or other columns change what's read" (
+  empty_rows: EmptyRows,
+  others: OtherColumns,
+  divider: Divider,
+  seed: u16,
+) {
+  extra: List<Text> = others.map(name => "{name?.spelling else ""}")
+  rows: List<List<Text>> = [
+    ["run", "stop", "on", "off"],
+    ["1", "Elm", "2", "0"],
+    ["1", "Oak", "0", "2"],
+    ["2", "Oak", "1", "0"],
+  ]
+
+  var sheet = ""
+  lines = sheet_of(rows.map(row => row + extra), divider, seed).lines().map(line => "{line}") + [""]
+  for at, line in lines {
+    for empty in empty_rows.filter(row => row.before == at) {
+      cells = List.filled(empty.cells + 1, if empty.has_spaces { " " } else { "" })
+      sheet.add(cells.join("{Char(divider.separator)}") + "\n")
+    }
+
+    sheet.add("{line}\n")
+  }
+
+  expect read_runs(sheet) == read_runs("{header}1,Elm,2,0\n1,Oak,0,2\n2,Oak,1,0\n")
+}
+
 type Members = List<(Name, Name)> where it.size > 0
 
 test "each group has just the stops in its own rows" (
