@@ -35,8 +35,8 @@
 - A run's name that comes back after another run's rows is refused.
 - Columns may be in any order and case, and others are ignored, even a date or a sequence number.
   Commas, semicolons, tabs or bars may separate them. Files are UTF-8, and empty rows are skipped.
-- A quoted cell may have several lines. If such cells hold as many separators as a whole row does,
-  the sheet is refused, since stray quotes may have hidden rows in them.
+- A quoted cell may have several lines. If those in one row hold a whole row's separators, or the
+  header and every row have one, the sheet is refused, since stray quotes may have hidden rows.
 - Cells are trimmed of spaces, including no-break and other Unicode ones. Otherwise names have to
   match exactly, including their case.
 - Two stops, two runs or two groups are refused if their names differ only in case, spacing,

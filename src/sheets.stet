@@ -93,7 +93,7 @@ fn Gathered.add(edit self, take entry: Entry, line: Int) {
   @all[@all.size - 1].visits.push(entry.visit)
 }
 
-fn read_entry(row: csv.Reader) -> Entry {
+fn read_entry(row: Row) -> Entry {
   claim if succeeds {
     has_name(row, "run", result.run)
       and has_name(row, "stop", result.visit.stop)
@@ -134,7 +134,7 @@ pub fn read_groups(text: Str) -> Groups {
   groups
 }
 
-fn read_member(row: csv.Reader) -> Member {
+fn read_member(row: Row) -> Member {
   claim if succeeds {
     has_name(row, "group", result.group) and has_name(row, "stop", result.stop)
   }
@@ -148,32 +148,73 @@ fn check_spelling(edit spellings: Spellings, name: Str, line: Int) {
   }
 }
 
-fn for_each_row(text: Str, columns: [Str], handle: fn(csv.Reader) fails SheetError) {
-  {
-    separator = csv.guess_separator(text)
-    var reader = csv.named_reader(text, separator)
-    check_quotes(reader.names, separator, reader.line)
-    reader.rename_columns(name => unicode.trim(name).lower_ascii())
-    header_line = reader.line
-    for column in columns {
-      if not reader.names.any(name => name == column) {
-        fail SheetError { line: header_line, problem: :no_column(column) }
-      }
+// A row's cells, and the name of the column that each is in.
+data Row { line: Int, header: [Text], cells: [Text] }
+
+// csv.named_reader won't do, since it would hold empty rows and ignored columns to its rules too.
+fn for_each_row(text: Str, columns: [Str], handle: fn(Row) fails SheetError) {
+  separator = separator_of(text, columns)
+  var reader = csv.reader(text, separator)
+  header = read_header(edit reader, separator)
+  header_line = reader.line
+  for column in columns {
+    matches = header.count(name => name == column)
+    if matches == 0 {
+      fail SheetError { line: header_line, problem: :no_column(column) }
     }
 
-    var has_rows = false
-    while reader.next() {
-      check_quotes(reader.row, separator, reader.line)
+    if matches > 1 {
+      fail SheetError { line: header_line, problem: :malformed(:duplicate_column) }
+    }
+  }
 
-      // Spreadsheets export an empty row as its separators alone.
-      if reader.row.all(cell => unicode.trim(cell).is_empty()) { continue }
-      handle(reader)
-      has_rows = true
+  var has_rows = false, is_width_sure = is_one_line(reader.row)
+  while next_row(edit reader, separator) {
+    if reader.row.size != header.size {
+      fail SheetError { line: reader.line, problem: :malformed(:wrong_cell_count) }
     }
 
-    if not has_rows { fail SheetError { line: header_line, problem: :no_rows } }
-  } catch csv.ParseError(e) {
-    fail SheetError { line: e.line, problem: :malformed(e.kind) }
+    handle(Row { line: reader.line, header, cells: reader.row })
+    has_rows = true
+    if is_one_line(reader.row) { is_width_sure = true }
+  }
+
+  if not has_rows { fail SheetError { line: header_line, problem: :no_rows } }
+
+  // Stray quotes that join lines in every row, and in the header, get past check_quotes.
+  if not is_width_sure { fail SheetError { line: header_line, problem: :stray_quote } }
+}
+
+fn is_one_line(cells: [Text]) -> Bool { not cells.any(cell => cell.has('\n')) }
+
+const separators: [csv.Separator; 4] = [',', ';', '\t', '|']
+
+// Empty rows can mislead a guess, so that only serves to say what's wrong with a header.
+fn separator_of(text: Str, columns: [Str]) -> csv.Separator {
+  for separator in separators {
+    var reader = csv.reader(text, separator)
+    header = read_header(edit reader, separator) catch _ { continue }
+    if columns.all(column => header.any(name => name == column)) { return separator }
+  }
+
+  csv.guess_separator(text)
+}
+
+fn read_header(edit reader: csv.Reader, separator: csv.Separator) -> List<Text> {
+  if not next_row(edit reader, separator) { return [] }
+  reader.row.map(name => unicode.trim(name).lower_ascii())
+}
+
+// Skips empty rows, which spreadsheets export as their separators alone.
+fn next_row(edit reader: csv.Reader, separator: csv.Separator) -> Bool {
+  loop {
+    has_row = reader.next() catch e {
+      fail SheetError { line: e.line, problem: :malformed(e.kind) }
+    }
+
+    if not has_row { return false }
+    check_quotes(reader.row, separator, reader.line)
+    if reader.row.any(cell => not unicode.trim(cell).is_empty()) { return true }
   }
 }
 
@@ -185,22 +226,27 @@ fn check_quotes(cells: [Text], separator: csv.Separator, line: Int) {
   if enclosed > 0 and enclosed >= cells.size - 1 { fail SheetError { line, problem: :stray_quote } }
 }
 
-spec fn has_name(row: csv.Reader, column: Str, name: Str) -> Bool {
-  row.get(column) is some(text) and unicode.trim(text) == name and not name.is_empty()
+spec fn has_name(row: Row, column: Str, name: Str) -> Bool {
+  any at, text in row.cells {
+    row.header.get(at) == column and unicode.trim(text) == name and not name.is_empty()
+  }
 }
 
-spec fn has_count(row: csv.Reader, column: Str, riders: Int) -> Bool {
-  row.get(column) is some(text) and parsed_int(unicode.trim(text)) == riders
+spec fn has_count(row: Row, column: Str, riders: Int) -> Bool {
+  any at, text in row.cells {
+    row.header.get(at) == column and parsed_int(unicode.trim(text)) == riders
+  }
 }
 
 // A blank count isn't taken as 0, since it may mean that the counter was broken.
-fn cell(row: csv.Reader, column: Str) -> Text {
-  text = unicode.trim(row.get(column) else panic("the header has the column"))
+fn cell(row: Row, column: Str) -> Text {
+  at = row.header.find_where(name => name == column) else panic("the header has the column")
+  text = unicode.trim(row.cells[at])
   if text.is_empty() { fail SheetError { line: row.line, problem: :blank(column) } }
   text
 }
 
-fn count(row: csv.Reader, column: Str) -> Count {
+fn count(row: Row, column: Str) -> Count {
   text = cell(row, column)
   if text.parse_digits(10) is some(number) and Count.of(number) is some(riders) { return riders }
   fail SheetError { line: row.line, problem: :bad_count(column, text) }

@@ -268,9 +268,21 @@ test "with stray quotes anywhere, a sheet is refused or has a visit for each lin
   }
 }
 
+test "stray quotes can't hide rows by making the header wider too" {
+  sheet = """
+    run,stop,on,off,"note
+    1",Elm,5,0,
+    1,Oak,0,5,"
+    2,Elm,7,0,
+    2",Oak,0,7,
+    """
+
+  expect refusal(sheet) == "line 1: a quote opens here, and seems to take in the rows below it"
+}
+
 test "a note may have several lines" {
-  expect read_runs("run,stop,on,off,\"driver's\nnote\"\n1,Elm,2,0,\"late,\nwet, cold, dark\"\n")
-    == read_runs("{header}1,Elm,2,0\n")
+  noted = "run,stop,on,off,\"driver's\nnote\"\n1,Elm,2,0,\"late,\nwet, cold, dark\"\n1,Oak,0,2,\n"
+  expect read_runs(noted) == read_runs("{header}1,Elm,2,0\n1,Oak,0,2\n")
 }
 
 test "a damaged sheet is read or refused, with no panic or hang" (position: u16, new_byte: u8?) {
