@@ -33,6 +33,15 @@ fn read_sheet<T: Owned>(path: Path?, name: Str, parse: fn(Str) -> T fails sheets
 }
 
 fn read_groups(file: cli.File?) -> Groups {
+  // The groups are those in the sheet, and there are none only if no sheet was named.
+  claim if succeeds {
+    if file is none {
+      result.is_empty()
+    } else {
+      last sheets.read_groups returned listed and identical(listed, result)
+    }
+  }
+
   named = file else return Map()
   read_sheet(named.path(), named.text(), sheets.read_groups)
 }
