@@ -7,13 +7,22 @@
   as no worse than 5 to 4.
 - **Which repair, when several are equally small?** Lowering counts is always among the smallest, so
   a repair never invents a rider. Of those repairs, it keeps the counts at earlier stops. The bounds
-  hold for that one repair, and another could give other bounds.
+  hold for that one repair, and another could give other bounds. With 5 on at Elm, 5 on at Oak and 5
+  off at Mill, it says that 5 must have gone from Elm to Mill, though an equally small repair has 0.
+  The alternative is bounds over all the smallest repairs, whose two tables would differ in counts.
 - **May a rider go all the way round a loop?** The spec says that nobody gets off at the stop where
   they boarded. Here that also holds when a run serves the stop a second time. To allow such a trip,
-  give the second visit its own name.
+  give the second visit its own name. Otherwise those riders are repaired away, as miscounts.
 - **Should a stop that's misspelled in the counts be refused?** "Oak" beside "oak" is, even if
   they're meant as two codes. But "Oak" on one run and "Okk" or "Oak St" on another are two stops,
   and a question about one leaves out the other's riders. Catching that would take a list of stops.
+- **Should a date or a sequence column be read?** They're ignored, so unsorted rows are taken as the
+  travel order, and two days of one run, if they're next to each other, as one long run. Then 5 on
+  and 3 off on Monday, with 3 on and 5 off on Tuesday, passes `--max-repair 0`. Reading them would
+  take agreed column names, and a rule for runs that pass midnight.
+- **Should there be a limit when `--max-repair` isn't given?** There's none. A row that's entered
+  twice, a "Total" row or a run that's listed backward is repaired like any miscount. The repair is
+  printed, but the run goes into the answers.
 
 ## Rules that must always hold
 
@@ -25,7 +34,8 @@
    largest, and each answer is what its own table adds up to.
 5. A run is set aside exactly when it needs more repair than I allow. It's then reported, with
    just how many changes it needs and how many I allowed, and adds nothing to the answers.
-6. A mistake in my counts or my question is refused, and never turns into a plausible answer.
+6. A mistake in my counts or my question is refused, and never turns into a plausible answer. The
+   last three open questions give the known exceptions.
 
 ## Other rules that a user would notice
 
@@ -42,7 +52,8 @@
 - Two stops, two runs or two groups are refused if their names differ only in case, spacing,
   invisible characters, the style of a quote or a dash, or how a letter is encoded.
 - A question is refused if it names something unknown, something that's both a stop and a group, or
-  a group with a stop that's on no run. A stop that's only on set-aside runs is still known.
+  a group with a stop that's on no run. A stop that's only on set-aside runs is still known, and
+  has no riders in the answers.
 - `--from` and `--to` may share stops, and no rider is counted twice.
 - A second `--groups` or `--max-repair` is refused.
 - A percentage may have two decimal places, and the changes that it allows are rounded down.

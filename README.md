@@ -56,7 +56,8 @@ A change is one rider in one count. Where repairs tie, it lowers counts, and kee
 stops. **The answers hold for the repaired counts,** so keep `--max-repair` tight if they're close.
 
 It exits with 0 for an answer, 1 if every run was set aside, 2 for a mistake in the input or the
-options, and 3 if output was lost. 6,000 runs of 60 stops take about ten seconds.
+options, and 3 if output was lost. 6,000 runs of 60 stops take about ten seconds. One
+very long run is slower: 1,000 visits take about a second, and 4,000 over 20 seconds and 500 MB.
 
 ## What's proved, checked and tested
 
@@ -94,8 +95,11 @@ with no report if a check fails. It's proved that, for results that pass:
 - That the solver always passes its checks. Repairs are compared with a search of every possibility
   on runs of up to 4 visits, and with a rider-by-rider model on up to 20. Bounds are compared with a
   search on runs of 7.
-- Reading the options, splitting a file into rows and cells, skipping only the empty rows, and
-  accepting every good sheet. Generated sheets have to read back as they were written.
+- Reading the options and the files that they name, splitting a file into rows and cells, skipping
+  only the empty rows, and accepting every good sheet. Generated sheets have to read back as they
+  were written.
+- Refusing names that look alike, such as "Oak" and "oak", and stray quotes that would hide rows.
+  Other misspellings, and rows that are repeated or out of order, aren't detected.
 - The rest of the report, printing it, the messages and the exit codes. On small runs, the printed
   answers and set-aside rows are compared with a model's. test/large.py audits the printed tables
   of large ones, with and without `--both-ways`, `--groups` and a percentage.
