@@ -198,6 +198,50 @@ test "a stop that's spelled two ways is refused, and doesn't lose its riders" wi
   })
 }
 
+test "two days of one run are two runs, and their miscounts don't cancel" with scenarios {
+  with_tool(() => {
+    input = """
+      date,run,stop,on,off
+      Mon,0700,Elm,5,0
+      Mon,0700,Mill,0,3
+      Tue,0700,Elm,3,0
+      Tue,0700,Mill,0,5
+      """
+
+    outcome = run_command("- {elm_to_mill} --max-repair 0", input: input)
+    expect outcome.exit_code == 1
+    expect outcome.stdout == """
+      Riders from Elm
+               to Mill
+
+      There's no answer, since every run was set aside.
+
+      == Set aside, and not in the answers: 2 runs ==
+
+      Run         Changes needed  Allowed
+      0700 (Mon)               2        0
+      0700 (Tue)               2        0
+
+      """
+  })
+}
+
+test "a name and a date that come back together are refused" with scenarios {
+  with_tool(() => {
+    input = """
+      date,run,stop,on,off
+      Mon,0700,Elm,5,0
+      Tue,0700,Elm,3,0
+      Mon,0700,Mill,0,5
+      Tue,0700,Mill,0,3
+      """
+
+    expect run_command("- {elm_to_mill}", input: input) == refused(
+      "-: line 4: run \"0700 (Mon)\" appeared earlier, and a run's rows must be together"
+    )
+  })
+}
+
 test "a reader that goes away ends the tool with 141" with scenarios {
   with_tool(() => {
     process = start_command("counts.csv {elm_to_mill}")
