@@ -302,3 +302,35 @@ test "the answers and the runs set aside are the model's" (
     expect rows.map(row => row.words().list().join(" ")) == set_aside
   })
 }
+
+type Departure = early | late
+type Weekday = mon | tue | wed
+type Doors = List<(Few, Few)> where 1 <= it.size <= 3
+type Week = List<(Departure, Weekday, Doors)> where 1 <= it.size <= 4
+
+test "no trip joins two dates, and each day's run is treated as if it had its own name" (
+  week: Week,
+  max_repair: Few,
+) with scenarios {
+  // Each row has its own stop, whose name begins with the row's date.
+  var dated = "run,stop,on,Date,off\n", renamed = "run,stop,on,off\n", stops = List<Text>()
+  for (departure, day, doors) in week {
+    for (on, off) in doors {
+      stop = "{day.name}-{stops.size}"
+      dated.add("{departure.name},{stop},{on}, {day.name},{off}\n")
+      renamed.add("{departure.name} ({day.name}),{stop},{on},{off}\n")
+      stops.push(stop)
+    }
+  }
+
+  command = "- --from {stops[0]} --to {stops[stops.size / 2]} --max-repair {2 * max_repair}"
+  with_tool(() => {
+    outcome = run_command(command, input: dated)
+    for line in outcome.stdout.lines() {
+      [_, from, _, to, ..] = line.words().list() else continue
+      if from.has('-') and to.has('-') { expect from.cut('-').0 == to.cut('-').0 }
+    }
+
+    expect outcome == run_command(command, input: renamed)
+  })
+}
