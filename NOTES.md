@@ -16,10 +16,7 @@
 - **Should a stop that's misspelled in the counts be refused?** "Oak" beside "oak" is, even if
   they're meant as two codes. But "Oak" on one run and "Okk" or "Oak St" on another are two stops,
   and a question about one leaves out the other's riders. Catching that would take a list of stops.
-- **Should a date or a sequence column be read?** They're ignored, so unsorted rows are taken as the
-  travel order, and two days of one run, if they're next to each other, as one long run. Then 5 on
-  and 3 off on Monday, with 3 on and 5 off on Tuesday, passes `--max-repair 0`. Reading them would
-  take agreed column names, and a rule for runs that pass midnight.
+- **Should a sequence column be read?** It's ignored, so unsorted rows are taken as the travel order.
 - **Should there be a limit when `--max-repair` isn't given?** There's none. A row that's entered
   twice, a "Total" row or a run that's listed backward is repaired like any miscount. The repair is
   printed, but the run goes into the answers.
@@ -36,20 +33,24 @@
    just how many changes it needs and how many I allowed, and adds nothing to the answers.
 6. A mistake in my counts or my question is refused, and never turns into a plausible answer. The
    last three open questions give the known exceptions.
+7. No trip joins rows with different dates.
 
 ## Other rules that a user would notice
 
 - A bus is empty before a run's first row and after its last. Riders who stay on from one run to the
   next look like an imbalance, unless the two are entered as one run.
 - A count is a whole number from 0 to 1,000,000,000. A blank one is refused, and isn't taken as 0.
-- A run's name that comes back after another run's rows is refused.
-- Columns may be in any order and case, and others are ignored, even a date or a sequence number.
-  Commas, semicolons, tabs or bars may separate them. Files are UTF-8, and empty rows are skipped.
+- A run is a name, or with a `date` column a name and a date. One that comes back after another
+  run's rows is refused.
+- A date is only a label, and is held to the rules for names. Neither may be blank.
+- Columns may be in any order and case, and others are ignored. A column that's read can't come
+  twice. In the groups, only `group` and `stop` are read.
+- Commas, semicolons, tabs or bars may separate them. Files are UTF-8, and empty rows are skipped.
 - A quoted cell may have several lines. If those in one row hold a whole row's separators, or the
   header and every row have one, the sheet is refused, since stray quotes may have hidden rows.
 - Cells are trimmed of spaces, including no-break and other Unicode ones. Otherwise names have to
   match exactly, including their case.
-- Two stops, two runs or two groups are refused if their names differ only in case, spacing,
+- Two stops, runs, dates or groups are refused if their names differ only in case, spacing,
   invisible characters, the style of a quote or a dash, or how a letter is encoded.
 - A question is refused if it names something unknown, something that's both a stop and a group, or
   a group with a stop that's on no run. A stop that's only on set-aside runs is still known, and

@@ -46,11 +46,15 @@ who crosses a proposed split in either direction, name the two sides as groups:
 
 | Argument | Meaning |
 |-|-|
-| `COUNTS` | A CSV file with the columns `run`, `stop`, `on` and `off`, or `-` for standard input. Each run has its own name, and its rows are together and in travel order. |
+| `COUNTS` | A CSV file with the columns `run`, `stop`, `on` and `off`, or `-` for standard input. Each run's rows are together and in travel order. |
 | `--from NAME`, `--to NAME` | A stop or a group. Repeat either to add more. |
 | `--both-ways` | Count the opposite trips too. |
 | `--groups FILE` | A CSV file with the columns `group` and `stop`. |
 | `--max-repair LIMIT` | Set aside any run that needs more changes than this: a number such as `4`, or a share of the run's ons and offs together, such as `5%`. Without it, every run is kept. |
+
+The counts may also have a `date` column. A run is then a name and a date together, and is printed
+as `0700 (Mon)`. A date is just a label, so **a run that passes midnight needs one date on all its
+rows.**
 
 A change is one rider in one count. Where repairs tie, it lowers counts, and keeps those at earlier
 stops. **The answers hold for the repaired counts,** so keep `--max-repair` tight if they're close.

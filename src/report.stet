@@ -62,7 +62,7 @@ fn answers(findings: Findings) -> Text {
 fn set_aside(all: [SetAside]) -> Text {
   var rows: List<List<Text>> = [["Run", "Changes needed", "Allowed"]]
   for aside in all {
-    rows.push([aside.run.name, "{aside.needed}", "{aside.allowed}"])
+    rows.push([aside.run.id.label(), "{aside.needed}", "{aside.allowed}"])
   }
 
   "\n== Set aside, and not in the answers: {all.size.with_noun("run", "runs")} ==\n\n"
@@ -109,5 +109,5 @@ fn trip_table(question: Question, solved: Solved, goal: Goal) -> Text {
 }
 
 fn run_heading(solved: Solved, summary: Str) -> Text {
-  "\nRun {replace_control_chars(solved.run.name)}: {summary}\n"
+  "\nRun {replace_control_chars(solved.run.id.label())}: {summary}\n"
 }

@@ -2,7 +2,7 @@
 import csv
 import unicode
 import ./question { Groups }
-import ./runs { Count, Run, Visit }
+import ./runs { Count, Run, RunId, Visit }
 import ./spelling { Spelling, Spellings }
 
 pub data SheetError { line: Int, problem: Problem }
@@ -14,7 +14,7 @@ pub type Problem =
   | stray_quote
   | blank(column: Text)
   | bad_count(column: Text, cell: Text)
-  | split_run(Text)
+  | split_run(RunId)
   | respelled(name: Text, earlier: Spelling)
 
 pub fn SheetError.message(self) -> Text {
@@ -26,7 +26,7 @@ pub fn SheetError.message(self) -> Text {
     :blank(column) => "the {column} cell is blank"
     :bad_count(column, cell) =>
       "{column} is \"{cell}\", but must be a whole number from 0 to {runs.max_count.with_commas()}"
-    :split_run(name) => "run \"{name}\" appeared earlier, and a run's rows must be together"
+    :split_run(id) => "run \"{id.label()}\" appeared earlier, and a run's rows must be together"
     :respelled(name, earlier) =>
       "\"{name}\" looks like \"{earlier.name}\" on line {earlier.line}, so make them the same or "
         + "plainly different"
@@ -36,22 +36,22 @@ pub fn SheetError.message(self) -> Text {
 }
 
 // What one row of the counts says.
-data Entry { run: Text, visit: Visit }
+data Entry { run: RunId, visit: Visit }
 
 spec fn entries_of(all: [Run]) -> List<Entry> {
-  all.flat_map(run => run.visits.map(visit => Entry { run: run.name, visit }))
+  all.flat_map(run => run.visits.map(visit => Entry { run: run.id, visit }))
 }
 
 // No run is empty, and none is in two pieces.
 spec fn are_whole(all: [Run]) -> Bool {
   every at, run in all {
-    run.visits.size > 0 and every earlier in 0..at { all[earlier].name != run.name }
+    run.visits.size > 0 and every earlier in 0..at { all[earlier].id != run.id }
   }
 }
 
 // Reads a sheet with a row for each visit.
 pub fn read_runs(text: Str) -> List<Run> {
-  // Every row that's read becomes one visit of the run that it names, in order.
+  // Every row that's read becomes one visit of the run with its name and date, in order.
   claim if succeeds {
     entries_of(result) == read_entry.calls.filter_map(call => call.result)
   }
@@ -59,10 +59,12 @@ pub fn read_runs(text: Str) -> List<Run> {
   claim if succeeds { are_whole(result) }
   claim if succeeds { read_entry never failed }
 
-  var gathered = Gathered {}, run_names = Spellings.new(), stop_names = Spellings.new()
-  for_each_row(text, ["run", "stop", "on", "off"], row => {
+  var gathered = Gathered {}
+  var run_names = Spellings.new(), dates = Spellings.new(), stop_names = Spellings.new()
+  for_each_row(text, ["run", "stop", "on", "off"], ["date"], row => {
     entry = read_entry(row)
-    check_spelling(edit run_names, entry.run, row.line)
+    check_spelling(edit run_names, entry.run.name, row.line)
+    if entry.run.date is some(date) { check_spelling(edit dates, date, row.line) }
     check_spelling(edit stop_names, entry.visit.stop, row.line)
     gathered.add(entry, row.line)
   })
@@ -71,23 +73,23 @@ pub fn read_runs(text: Str) -> List<Run> {
 }
 
 // The runs in the rows so far.
-type Gathered { all: List<Run> = [], names: Set<Text> = Set() }
+type Gathered { all: List<Run> = [], ids: Set<RunId> = Set() }
   claim are_whole(@all)
-  claim every name: Text {
-    @names.has(name) == any run in @all { run.name == name }
+  claim every id: RunId {
+    @ids.has(id) == any run in @all { run.id == id }
   }
 
-// A name that comes back after another run's rows is refused, since it's likelier to be another
-// day's run than more of the same one.
+// A run that comes back after another's rows is refused, since it's likelier to be another journey
+// than more of the same one.
 fn Gathered.add(edit self, take entry: Entry, line: Int) {
   claim if succeeds { entries_of(@all) == entries_of(old @all) + [old entry] }
-  claim fails == any at, run in old @all { run.name == old entry.run and at < old @all.size - 1 }
+  claim fails == any at, run in old @all { run.id == old entry.run and at < old @all.size - 1 }
 
-  if @all.last()?.name != entry.run {
-    if @names.has(entry.run) { fail SheetError { line, problem: :split_run(entry.run) } }
+  if @all.last()?.id != entry.run {
+    if @ids.has(entry.run) { fail SheetError { line, problem: :split_run(entry.run) } }
 
-    @names.add(entry.run)
-    @all.push(Run { name: entry.run, visits: [] })
+    @ids.add(entry.run)
+    @all.push(Run { id: entry.run, visits: [] })
   }
 
   @all[@all.size - 1].visits.push(entry.visit)
@@ -95,14 +97,21 @@ fn Gathered.add(edit self, take entry: Entry, line: Int) {
 
 fn read_entry(row: Row) -> Entry {
   claim if succeeds {
-    has_name(row, "run", result.run)
+    has_name(row, "run", result.run.name)
       and has_name(row, "stop", result.visit.stop)
       and has_count(row, "on", result.visit.on)
       and has_count(row, "off", result.visit.off)
   }
 
+  claim if succeeds {
+    if result.run.date is some(date) { has_name(row, "date", date) } else { lacks(row, "date") }
+  }
+
   Entry {
-    run: cell(row, "run"),
+    run: RunId {
+      name: cell(row, "run"),
+      date: if row.header.has("date") { cell(row, "date") } else { none },
+    },
     visit: Visit { stop: cell(row, "stop"), on: count(row, "on"), off: count(row, "off") },
   }
 }
@@ -125,7 +134,7 @@ pub fn read_groups(text: Str) -> Groups {
   claim if succeeds { read_member never failed }
 
   var groups: Groups = Map(), group_names = Spellings.new()
-  for_each_row(text, ["group", "stop"], row => {
+  for_each_row(text, ["group", "stop"], [], row => {
     Member { group, stop } = read_member(row)
     check_spelling(edit group_names, group, row.line)
     groups.get_or_insert(group, []).push(stop)
@@ -152,21 +161,20 @@ fn check_spelling(edit spellings: Spellings, name: Str, line: Int) {
 data Row { line: Int, header: [Text], cells: [Text] }
 
 // csv.named_reader won't do, since it would hold empty rows and ignored columns to its rules too.
-fn for_each_row(text: Str, columns: [Str], handle: fn(Row) fails SheetError) {
-  separator = separator_of(text, columns)
+fn for_each_row(text: Str, required: [Str], optional: [Str], handle: fn(Row) fails SheetError) {
+  separator = separator_of(text, required)
   var reader = csv.reader(text, separator)
   header = read_header(edit reader, separator)
   header_line = reader.line
-  for column in columns {
-    matches = header.count(name => name == column)
-    if matches == 0 {
+  for column in required {
+    if not header.any(name => name == column) {
       fail SheetError { line: header_line, problem: :no_column(column) }
     }
 
-    if matches > 1 {
-      fail SheetError { line: header_line, problem: :malformed(:duplicate_column) }
-    }
+    check_only_one(header, column, header_line)
   }
+
+  for column in optional { check_only_one(header, column, header_line) }
 
   var has_rows = false, is_width_sure = is_one_line(reader.row)
   while next_row(edit reader, separator) {
@@ -183,6 +191,12 @@ fn for_each_row(text: Str, columns: [Str], handle: fn(Row) fails SheetError) {
 
   // Stray quotes that join lines in every row, and in the header, get past check_quotes.
   if not is_width_sure { fail SheetError { line: header_line, problem: :stray_quote } }
+}
+
+fn check_only_one(header: [Text], column: Str, line: Int) {
+  if header.count(name => name == column) > 1 {
+    fail SheetError { line, problem: :malformed(:duplicate_column) }
+  }
 }
 
 fn is_one_line(cells: [Text]) -> Bool { not cells.any(cell => cell.has('\n')) }
@@ -224,6 +238,10 @@ fn check_quotes(cells: [Text], separator: csv.Separator, line: Int) {
   enclosed =
     cells.sum(cell => if cell.has('\n') { cell.bytes.count(byte => byte == separator) } else { 0 })
   if enclosed > 0 and enclosed >= cells.size - 1 { fail SheetError { line, problem: :stray_quote } }
+}
+
+spec fn lacks(row: Row, column: Str) -> Bool {
+  every name in row.header { name != column }
 }
 
 spec fn has_name(row: Row, column: Str, name: Str) -> Bool {

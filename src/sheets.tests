@@ -11,10 +11,10 @@ fn refusal(text: Str) -> Text {
 test "rows become runs, in order" {
   expect read_runs("{header}b,Elm,2,0\nb,Oak,0,3\na,Oak,1,0\n") == [
     Run {
-      name: "b",
+      id: RunId { name: "b" },
       visits: [Visit { stop: "Elm", on: 2, off: 0 }, Visit { stop: "Oak", on: 0, off: 3 }],
     },
-    Run { name: "a", visits: [Visit { stop: "Oak", on: 1, off: 0 }] },
+    Run { id: RunId { name: "a" }, visits: [Visit { stop: "Oak", on: 1, off: 0 }] },
   ]
 }
 
@@ -70,6 +70,29 @@ test "each other mistake is refused, with its line" {
   }
 }
 
+test "a date is held to the rules for names" {
+  monday = "date,{header}Mon,1,Elm,2,0\n"
+  expect read_runs("{monday}\u{a0}Mon ,1,Oak,0,2") == read_runs("{monday}Mon,1,Oak,0,2")
+  expect refusal("{monday} ,1,Oak,0,2") == "line 3: the date cell is blank"
+  expect refusal("{monday}MON,2,Oak,0,2")
+    == "line 3: \"MON\" looks like \"Mon\" on line 2, so make them the same or plainly different"
+}
+
+test "a run's name is spelled one way on every date, and isn't compared with the dates" {
+  expect refusal("date,{header}Mon,am,Elm,2,0\nTue,AM,Elm,2,0").starts_with("line 3: \"AM\" looks")
+  expect refusal("date,{header}Mon,mon,MON,2,0") == "accepted"
+}
+
+test "an optional column can't come twice in the counts, and is ignored in the groups" {
+  column = "date"
+  expect read_runs(
+    "\n{column},run,stop,on,off,{column.upper_ascii()}\n1,1,Elm,0,0,1"
+  ) fails SheetError { line: 2, problem: :malformed(:duplicate_column) }
+
+  expect read_groups("group,{column},stop,{column}\nwest,x,Elm,\nwest,X,Oak,")
+    == read_groups("group,stop\nwest,Elm\nwest,Oak")
+}
+
 test "ditto marks in a note don't hide the rows between them" {
   sheet = """
     run,stop,on,off,note
@@ -118,9 +141,10 @@ test "any runs read back as they were written, unless a name comes back" (
   var rows: List<List<Text>> = [["Run", "stop", "ON", "off", "note"]]
   var written = List<Run>(), mistake: SheetError? = none
   for (name, stretch) in stretches {
-    if written.last()?.name == name.spelling { continue }
-    if mistake is none and written.any(run => run.name == name.spelling) {
-      mistake = SheetError { line: rows.size + 1, problem: :split_run(name.spelling) }
+    id = RunId { name: name.spelling }
+    if written.last()?.id == id { continue }
+    if mistake is none and written.any(run => run.id == id) {
+      mistake = SheetError { line: rows.size + 1, problem: :split_run(id) }
     }
 
     visits = stretch.map(((stop, on, off)) => Visit { stop: stop.spelling, on, off })
@@ -129,7 +153,7 @@ test "any runs read back as they were written, unless a name comes back" (
     }
 
     rows.push(["", "", "", "", ""])
-    written.push(Run { name: name.spelling, visits })
+    written.push(Run { id, visits })
   }
 
   sheet = sheet_of(rows, divider, seed)

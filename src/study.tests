@@ -1,5 +1,5 @@
 import ./model { Stop }
-import ./runs { Count, Visit }
+import ./runs { Count, RunId, Visit }
 
 type Counts = List<(Stop, Count, Count)> where it.size <= 40
 
@@ -13,7 +13,7 @@ test "any counts get answers, within what was counted" (
 ) {
   visits = counts.map(((stop, on, off)) => Visit { stop: stop.name, on, off })
   question = Question { from: names(from), to: names(to), both_ways }
-  findings = study([Run { name: "1", visits }], question, :share(100))
+  findings = study([Run { id: RunId { name: "1" }, visits }], question, :share(100))
 
   expect findings.set_aside.is_empty()
   expect 0 <= findings.riders(:smallest) <= findings.riders(:largest)
