@@ -242,6 +242,21 @@ test "a name and a date that come back together are refused" with scenarios {
   })
 }
 
+test "a sequence that was sorted as text is refused, and nobody travels backward" with scenarios {
+  with_tool(() => {
+    input = """
+      run,sequence,stop,on,off
+      0700,1,Elm,6,0
+      0700,10,Mill,2,3
+      0700,2,Oak,3,2
+      0700,20,Park,0,6
+      """
+
+    expect run_command("- --from Mill --to Oak --max-repair 0", input: input)
+      == refused("-: line 4: sequence is 2, but must be greater than the 10 above it in its run")
+  })
+}
+
 test "a reader that goes away ends the tool with 141" with scenarios {
   with_tool(() => {
     process = start_command("counts.csv {elm_to_mill}")
