@@ -164,6 +164,41 @@ test "any runs read back as they were written, unless a name comes back" (
   }
 }
 
+// Most steps rise, so that a sheet often gets to its end. They also pass from one digit to two.
+type Step = Int where -2 <= it <= 12
+type Steps = List<Step> where 1 <= it.size <= 4
+type NumberedRuns = List<Steps> where 1 <= it.size <= 3
+
+test "a sheet is refused just when a trip could go to the same or a lower sequence number" (
+  numbered: NumberedRuns,
+  is_dated: Bool,
+  divider: Divider,
+  seed: u16,
+) {
+  // With dates, nothing else tells the runs apart.
+  var rows: List<List<Text>> = [
+    ["run", if is_dated { "date" } else { "note" }, "Sequence", "stop", "on", "off"],
+  ]
+  var written = List<Run>(), wrong_lines = List<Int>()
+  for day, steps in numbered {
+    id = if is_dated { RunId { name: "am", date: "{day}" } } else { RunId { name: "{day}" } }
+    numbers = List.filled_by(steps.size, at => 8 + steps[..at + 1].sum())
+    for at, number in numbers {
+      rows.push([id.name, "{day}", "{number}", "Elm", "1", "1"])
+      if numbers[..at].any(earlier => earlier >= number) { wrong_lines.push(rows.size) }
+    }
+
+    written.push(Run { id, visits: List.filled(steps.size, Visit { stop: "Elm", on: 1, off: 1 }) })
+  }
+
+  sheet = sheet_of(rows, divider, seed)
+  if wrong_lines.first() is some(line) {
+    expect refusal(sheet).starts_with("line {line}: sequence is ")
+  } else {
+    expect read_runs(sheet) == written
+  }
+}
+
 data EmptyRow { before: Place, cells: Place, has_spaces: Bool }
 type EmptyRows = List<EmptyRow> where it.size <= 30
 type OtherColumns = List<Name?> where it.size <= 4
