@@ -16,7 +16,6 @@
 - **Should a stop that's misspelled in the counts be refused?** "Oak" beside "oak" is, even if
   they're meant as two codes. But "Oak" on one run and "Okk" or "Oak St" on another are two stops,
   and a question about one leaves out the other's riders. Catching that would take a list of stops.
-- **Should a sequence column be read?** It's ignored, so unsorted rows are taken as the travel order.
 - **Should there be a limit when `--max-repair` isn't given?** There's none. A row that's entered
   twice, a "Total" row or a run that's listed backward is repaired like any miscount. The repair is
   printed, but the run goes into the answers.
@@ -32,8 +31,9 @@
 5. A run is set aside exactly when it needs more repair than I allow. It's then reported, with
    just how many changes it needs and how many I allowed, and adds nothing to the answers.
 6. A mistake in my counts or my question is refused, and never turns into a plausible answer. The
-   last three open questions give the known exceptions.
+   last two open questions give the known exceptions.
 7. No trip joins rows with different dates.
+8. No trip goes from a sequence number to the same or a lower one.
 
 ## Other rules that a user would notice
 
@@ -43,6 +43,8 @@
 - A run is a name, or with a `date` column a name and a date. One that comes back after another
   run's rows is refused.
 - A date is only a label, and is held to the rules for names. Neither may be blank.
+- A `sequence` cell has the range of a count, and is refused unless it's greater than the one above
+  it in its run. Rows are never sorted.
 - Columns may be in any order and case, and others are ignored. A column that's read can't come
   twice. In the groups, only `group` and `stop` are read.
 - Commas, semicolons, tabs or bars may separate them. Files are UTF-8, and empty rows are skipped.

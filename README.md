@@ -52,9 +52,12 @@ who crosses a proposed split in either direction, name the two sides as groups:
 | `--groups FILE` | A CSV file with the columns `group` and `stop`. |
 | `--max-repair LIMIT` | Set aside any run that needs more changes than this: a number such as `4`, or a share of the run's ons and offs together, such as `5%`. Without it, every run is kept. |
 
-The counts may also have a `date` column. A run is then a name and a date together, and is printed
-as `0700 (Mon)`. A date is just a label, so **a run that passes midnight needs one date on all its
-rows.**
+The counts may also have either or both of these columns:
+
+- `date`. A run is then a name and a date together, and is printed as `0700 (Mon)`. A date is just a
+  label, so **a run that passes midnight needs one date on all its rows.**
+- `sequence`. Each is a whole number that's greater than the one above it in its run, or the sheet
+  is refused. Gaps are fine, and `#` still counts 1, 2, 3.
 
 A change is one rider in one count. Where repairs tie, it lowers counts, and keeps those at earlier
 stops. **The answers hold for the repaired counts,** so keep `--max-repair` tight if they're close.

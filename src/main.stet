@@ -8,6 +8,7 @@ import ./sheets
 import ./study
 
 // Works out how many riders must, and might, have traveled between stops, from door counts alone.
+// The counts may also have a date column and a sequence column.
 data Options {
   counts: cli.FileOrDash,  // a CSV file with the columns run, stop, on and off, or - for stdin
   from: Names,  // a stop or group where the riders boarded

@@ -15,6 +15,7 @@ pub type Problem =
   | blank(column: Text)
   | bad_count(column: Text, cell: Text)
   | split_run(RunId)
+  | out_of_sequence(number: Count, above: Count)
   | respelled(name: Text, earlier: Spelling)
 
 pub fn SheetError.message(self) -> Text {
@@ -27,6 +28,8 @@ pub fn SheetError.message(self) -> Text {
     :bad_count(column, cell) =>
       "{column} is \"{cell}\", but must be a whole number from 0 to {runs.max_count.with_commas()}"
     :split_run(id) => "run \"{id.label()}\" appeared earlier, and a run's rows must be together"
+    :out_of_sequence(number, above) =>
+      "sequence is {number}, but must be greater than the {above} above it in its run"
     :respelled(name, earlier) =>
       "\"{name}\" looks like \"{earlier.name}\" on line {earlier.line}, so make them the same or "
         + "plainly different"
@@ -36,10 +39,10 @@ pub fn SheetError.message(self) -> Text {
 }
 
 // What one row of the counts says.
-data Entry { run: RunId, visit: Visit }
+data Entry { run: RunId, sequence: Count?, visit: Visit }
 
-spec fn entries_of(all: [Run]) -> List<Entry> {
-  all.flat_map(run => run.visits.map(visit => Entry { run: run.id, visit }))
+spec fn visits_of(all: [Run]) -> List<(RunId, Visit)> {
+  all.flat_map(run => run.visits.map(visit => (run.id, visit)))
 }
 
 // No run is empty, and none is in two pieces.
@@ -53,23 +56,36 @@ spec fn are_whole(all: [Run]) -> Bool {
 pub fn read_runs(text: Str) -> List<Run> {
   // Every row that's read becomes one visit of the run with its name and date, in order.
   claim if succeeds {
-    entries_of(result) == read_entry.calls.filter_map(call => call.result)
+    visits_of(result)
+      == read_entry.calls.filter_map(call => call.result).map(entry => (entry.run, entry.visit))
   }
 
   claim if succeeds { are_whole(result) }
   claim if succeeds { read_entry never failed }
 
-  var gathered = Gathered {}
+  var gathered = Gathered {}, previous: Entry? = none
   var run_names = Spellings.new(), dates = Spellings.new(), stop_names = Spellings.new()
-  for_each_row(text, ["run", "stop", "on", "off"], ["date"], row => {
+  for_each_row(text, ["run", "stop", "on", "off"], ["date", "sequence"], row => {
     entry = read_entry(row)
     check_spelling(edit run_names, entry.run.name, row.line)
     if entry.run.date is some(date) { check_spelling(edit dates, date, row.line) }
     check_spelling(edit stop_names, entry.visit.stop, row.line)
+    if previous is some(above) and above.run == entry.run { check_follows(above, entry, row.line) }
+
     gathered.add(entry, row.line)
+    previous = entry
   })
 
   gathered.all
+}
+
+// Holds a row against the one above it in its run.
+fn check_follows(above: Entry, entry: Entry, line: Int) {
+  if above.sequence is some(earlier) and entry.sequence is some(number) {
+    if number <= earlier {
+      fail SheetError { line, problem: :out_of_sequence(number, earlier) }
+    }
+  }
 }
 
 // The runs in the rows so far.
@@ -81,9 +97,12 @@ type Gathered { all: List<Run> = [], ids: Set<RunId> = Set() }
 
 // A run that comes back after another's rows is refused, since it's likelier to be another journey
 // than more of the same one.
-fn Gathered.add(edit self, take entry: Entry, line: Int) {
-  claim if succeeds { entries_of(@all) == entries_of(old @all) + [old entry] }
-  claim fails == any at, run in old @all { run.id == old entry.run and at < old @all.size - 1 }
+fn Gathered.add(edit self, entry: Entry, line: Int) {
+  claim if succeeds {
+    visits_of(@all) == visits_of(old @all) + [(entry.run, entry.visit)]
+  }
+
+  claim fails == any at, run in old @all { run.id == entry.run and at < old @all.size - 1 }
 
   if @all.last()?.id != entry.run {
     if @ids.has(entry.run) { fail SheetError { line, problem: :split_run(entry.run) } }
@@ -107,11 +126,20 @@ fn read_entry(row: Row) -> Entry {
     if result.run.date is some(date) { has_name(row, "date", date) } else { lacks(row, "date") }
   }
 
+  claim if succeeds {
+    if result.sequence is some(number) {
+      has_count(row, "sequence", number)
+    } else {
+      lacks(row, "sequence")
+    }
+  }
+
   Entry {
     run: RunId {
       name: cell(row, "run"),
       date: if row.header.has("date") { cell(row, "date") } else { none },
     },
+    sequence: if row.header.has("sequence") { count(row, "sequence") } else { none },
     visit: Visit { stop: cell(row, "stop"), on: count(row, "on"), off: count(row, "off") },
   }
 }

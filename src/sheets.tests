@@ -50,6 +50,15 @@ test "a count is a whole number in range" {
     == "line 3: off is \"{bad}\", but must be a whole number from 0 to 1,000,000,000"
 }
 
+test "a sequence number has the range of a count, even on a run's first row" {
+  expect refusal("sequence,{header}0,1,Elm,1,0\n 1000000000 ,1,Oak,0,1") == "accepted"
+  expect refusal("sequence,{header},1,Elm,1,0") == "line 2: the sequence cell is blank"
+
+  bad = each("-1", "1.5", "2a", "1000000001")
+  expect refusal("sequence,{header}{bad},1,Elm,1,0")
+    == "line 2: sequence is \"{bad}\", but must be a whole number from 0 to 1,000,000,000"
+}
+
 test "each other mistake is refused, with its line" {
   expect refusal("") == "line 1: the header has no column called run"
   expect refusal("run,stop,on\n1,Elm,0") == "line 1: the header has no column called off"
@@ -84,7 +93,7 @@ test "a run's name is spelled one way on every date, and isn't compared with the
 }
 
 test "an optional column can't come twice in the counts, and is ignored in the groups" {
-  column = "date"
+  column = each("date", "sequence")
   expect read_runs(
     "\n{column},run,stop,on,off,{column.upper_ascii()}\n1,1,Elm,0,0,1"
   ) fails SheetError { line: 2, problem: :malformed(:duplicate_column) }
