@@ -38,6 +38,12 @@ fn refused(message: Str) -> CommandResult {
   CommandResult { exit_code: 2, stderr: "trips: {message}\n" }
 }
 
+// The end of a report whose two answers come from the same trips.
+fn both_tables(answer: Int, tables: Str) -> Text {
+  "\n== Trips that give the smallest answer, {answer} ==\n\n{tables}\n"
+    + "\n== Trips that give the largest answer, {answer} ==\n\n{tables}\n"
+}
+
 const elm_to_mill = "--from Elm --to Mill"
 const full_report: [u8] = embed "../test/elm_to_mill.out"
 
@@ -254,6 +260,49 @@ test "a sequence that was sorted as text is refused, and nobody travels backward
 
     expect run_command("- --from Mill --to Oak --max-repair 0", input: input)
       == refused("-: line 4: sequence is 2, but must be greater than the 10 above it in its run")
+  })
+}
+
+test "a row that's pasted twice is refused, and doesn't pass as a miscount" with scenarios {
+  with_tool(() => {
+    input = "run,stop,on,off\n0700,Elm,5,0\n0700,Oak,3,2\n0700,Oak,3,2\n0700,Mill,0,6\n"
+    expect run_command("- {elm_to_mill}", input: input) == refused(
+      "-: line 4: this row repeats the one above it, so remove it, or add a sequence column if "
+        + "both are meant"
+    )
+  })
+}
+
+test "rising sequence numbers show that two equal rows are both meant" with scenarios {
+  with_tool(() => {
+    input = """
+      run,sequence,stop,on,off
+      0700,2,Elm,5,0
+      0700,9,Oak,0,1
+      0700,10,Oak,0,1
+      0700,30,Mill,0,3
+      """
+
+    tables = both_tables(3, """
+      Run 0700: 3 of 5 riders
+      #  From  #  To    Riders  Asked
+      1  Elm   2  Oak        1
+      1  Elm   3  Oak        1
+      1  Elm   4  Mill       3  yes
+      """)
+
+    expect run_command("- {elm_to_mill}", input: input) == CommandResult {
+      stdout: """
+        Riders from Elm
+                 to Mill
+
+        Smallest possible: 3
+        Largest possible:  3
+
+        That's out of 5 riders on 1 run, 0 of them repaired.
+        {tables}
+        """,
+    }
   })
 }
 
