@@ -208,6 +208,41 @@ test "a sheet is refused just when a trip could go to the same or a lower sequen
   }
 }
 
+// How a row differs from the one above it. Each changes one cell, so near misses are common.
+type Difference = run | date | stop | on | off | note
+type Differences = List<Difference> where 1 <= it.size <= 8
+
+test "without a sequence, a sheet is refused just when a row counts the same riders again" (
+  differences: Differences,
+  has_empty_rows: Bool,
+  divider: Divider,
+  seed: u16,
+) {
+  var rows: List<List<Text>> = [["run", "date", "stop", "on", "off", "note"]]
+  var run = 0, date = 0, stop = 0, on = 0, off = 0, note = 0, doubled_lines = List<Int>()
+  for difference in differences {
+    match difference {
+      :run => run += 1
+      :date => date += 1
+      :stop => stop = 1 - stop
+      :on => on = 1 - on
+      :off => off = 1 - off
+      :note => note += 1
+    }
+
+    rows.push(["{run}", "{date}", "{stop}", "{on}", "{off}", "{note}"])
+    if difference is :note and (on, off) != (0, 0) { doubled_lines.push(rows.size) }
+    if has_empty_rows { rows.push(List.filled(6, "")) }
+  }
+
+  sheet = sheet_of(rows, divider, seed)
+  if doubled_lines.first() is some(line) {
+    expect refusal(sheet).starts_with("line {line}: this row repeats the one above it")
+  } else {
+    expect read_runs(sheet).sum(found => found.visits.size) == differences.size
+  }
+}
+
 data EmptyRow { before: Place, cells: Place, has_spaces: Bool }
 type EmptyRows = List<EmptyRow> where it.size <= 30
 type OtherColumns = List<Name?> where it.size <= 4
