@@ -16,9 +16,9 @@
 - **Should a stop that's misspelled in the counts be refused?** "Oak" beside "oak" is, even if
   they're meant as two codes. But "Oak" on one run and "Okk" or "Oak St" on another are two stops,
   and a question about one leaves out the other's riders. Catching that would take a list of stops.
-- **Should there be a limit when `--max-repair` isn't given?** There's none. A row that's entered
-  twice, a "Total" row or a run that's listed backward is repaired like any miscount. The repair is
-  printed, but the run goes into the answers.
+- **Should there be a limit when `--max-repair` isn't given?** There's none. A "Total" row or a run
+  that's listed backward is repaired like any miscount. The repair is printed, but the run goes into
+  the answers.
 
 ## Rules that must always hold
 
@@ -45,6 +45,8 @@
 - A date is only a label, and is held to the rules for names. Neither may be blank.
 - A `sequence` cell has the range of a count, and is refused unless it's greater than the one above
   it in its run. Rows are never sorted.
+- Without a `sequence` column, a row is refused if it has the stop and both counts of the row above
+  it in its run, unless both counts are 0. Empty rows between them, and other columns, don't matter.
 - Columns may be in any order and case, and others are ignored. A column that's read can't come
   twice. In the groups, only `group` and `stop` are read.
 - Commas, semicolons, tabs or bars may separate them. Files are UTF-8, and empty rows are skipped.

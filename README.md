@@ -57,7 +57,8 @@ The counts may also have either or both of these columns:
 - `date`. A run is then a name and a date together, and is printed as `0700 (Mon)`. A date is just a
   label, so **a run that passes midnight needs one date on all its rows.**
 - `sequence`. Each is a whole number that's greater than the one above it in its run, or the sheet
-  is refused. Gaps are fine, and `#` still counts 1, 2, 3.
+  is refused. Gaps are fine, and `#` still counts 1, 2, 3. Without this column, a row that repeats
+  the stop and both counts of the one above it in its run is refused, unless both counts are 0.
 
 A change is one rider in one count. Where repairs tie, it lowers counts, and keeps those at earlier
 stops. **The answers hold for the repaired counts,** so keep `--max-repair` tight if they're close.

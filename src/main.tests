@@ -328,11 +328,15 @@ test "the answers and the runs set aside are the model's" (
   percent = 100 - strictness
 
   // This run is always kept, and makes every stop known.
-  var sheet = "run,stop,on,off\n" + Stop.all.map(stop => "empty,{stop.name},0,0\n").join("")
+  var sheet = Stop.all.map(stop => "empty,{stop.name},0,0,{Int(stop)}\n").join("")
+  var last_column = "note"  // It's only a sequence if a doubled row needs one.
   var smallest = 0, largest = 0, set_aside = List<Text>()
   for number, counted in day {
     visits = model.visits_of(counted)
-    for visit in visits { sheet.add("r{number},{visit.stop},{visit.on},{visit.off}\n") }
+    for at, visit in visits {
+      sheet.add("r{number},{visit.stop},{visit.on},{visit.off},{at}\n")
+      if visits.get(at - 1) == visit and visit.on + visit.off > 0 { last_column = "sequence" }
+    }
 
     repaired = model.first_come_first_kept(visits)
     size = visits.sum(visit => visit.on + visit.off)
@@ -357,7 +361,7 @@ test "the answers and the runs set aside are the model's" (
     write_file("ends.csv", "group,stop\n" + members.join(""))
     outcome = run_command(
       "- --groups ends.csv --from here --to there --max-repair {percent}%{direction}",
-      input: sheet,
+      input: "run,stop,on,off,{last_column}\n{sheet}",
     )
 
     expect outcome.exit_code == 0

@@ -16,6 +16,7 @@ pub type Problem =
   | bad_count(column: Text, cell: Text)
   | split_run(RunId)
   | out_of_sequence(number: Count, above: Count)
+  | doubled_row
   | respelled(name: Text, earlier: Spelling)
 
 pub fn SheetError.message(self) -> Text {
@@ -30,6 +31,8 @@ pub fn SheetError.message(self) -> Text {
     :split_run(id) => "run \"{id.label()}\" appeared earlier, and a run's rows must be together"
     :out_of_sequence(number, above) =>
       "sequence is {number}, but must be greater than the {above} above it in its run"
+    :doubled_row =>
+      "this row repeats the one above it, so remove it, or add a sequence column if both are meant"
     :respelled(name, earlier) =>
       "\"{name}\" looks like \"{earlier.name}\" on line {earlier.line}, so make them the same or "
         + "plainly different"
@@ -85,6 +88,8 @@ fn check_follows(above: Entry, entry: Entry, line: Int) {
     if number <= earlier {
       fail SheetError { line, problem: :out_of_sequence(number, earlier) }
     }
+  } else if entry.visit == above.visit and (entry.visit.on > 0 or entry.visit.off > 0) {
+    fail SheetError { line, problem: :doubled_row }
   }
 }
 

@@ -59,6 +59,12 @@ test "a sequence number has the range of a count, even on a run's first row" {
     == "line 2: sequence is \"{bad}\", but must be a whole number from 0 to 1,000,000,000"
 }
 
+test "a doubled row is refused however it's typed, or if its sequence number was pasted too" {
+  expect refusal("{header}1,Oak,3,2\n1, Oak,03,2").starts_with("line 3: this row repeats")
+  expect refusal("sequence,{header}4,1,Oak,0,0\n4,1,Oak,0,0")
+    == "line 3: sequence is 4, but must be greater than the 4 above it in its run"
+}
+
 test "each other mistake is refused, with its line" {
   expect refusal("") == "line 1: the header has no column called run"
   expect refusal("run,stop,on\n1,Elm,0") == "line 1: the header has no column called off"
@@ -142,7 +148,7 @@ fn sheet_of(rows: [List<Text>], divider: Divider, seed: u16) -> Text {
 type Stretch = List<(Name, Count, Count)> where 1 <= it.size <= 12
 type Stretches = List<(Name, Stretch)> where 1 <= it.size <= 4
 
-test "any runs read back as they were written, unless a name comes back" (
+test "any runs read back as they were written, unless a name comes back or a row is doubled" (
   stretches: Stretches,
   divider: Divider,
   seed: u16,
@@ -157,7 +163,11 @@ test "any runs read back as they were written, unless a name comes back" (
     }
 
     visits = stretch.map(((stop, on, off)) => Visit { stop: stop.spelling, on, off })
-    for visit in visits {
+    for at, visit in visits {
+      if mistake is none and visits.get(at - 1) == visit and visit.on + visit.off > 0 {
+        mistake = SheetError { line: rows.size + 1, problem: :doubled_row }
+      }
+
       rows.push([name.spelling, visit.stop, "{visit.on}", "{visit.off}", ""])
     }
 
@@ -355,11 +365,13 @@ test "with stray quotes anywhere, a sheet is refused or has a visit for each lin
 ) {
   var columns: List<Text> = ["run", "stop", "on", "off"]
   columns.insert(note_at, "note")
-  ones: List<Text> = ["1", "1", "1", "1", "1"]
+
+  // With riders, these rows would be refused as doubled wherever the quotes were.
+  zeros: List<Text> = ["0", "0", "0", "0", "0"]
 
   // A pair may close in the column where it opened, or in any other.
   for shift in 0..columns.size {
-    var rows: List<List<Text>> = [columns, ones, ones, ones, ones]
+    var rows: List<List<Text>> = [columns, zeros, zeros, zeros, zeros]
     for stray in strays {
       rows[stray.opening_row][stray.column].insert(0, "\"")
       rows[stray.closing_row][(stray.column + shift) % columns.size].add("\"")

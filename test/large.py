@@ -65,6 +65,18 @@ def name_groups(origins, destinations):
     return options
 
 
+def report_on(rows, command):
+    """An out-and-back run may have two equal rows where it turns, and those need a sequence."""
+    sheet = "run,stop,on,off\n" + "".join(rows)
+    doubled = [n for n, (a, b) in enumerate(zip(rows, rows[1:]), 3) if a == b and ",0,0" not in b]
+    if doubled:
+        refusal = subprocess.run(command, input=sheet, capture_output=True, text=True)
+        assert (refusal.returncode, refusal.stdout) == (2, "")
+        assert f"line {doubled[0]}: this row repeats" in refusal.stderr, refusal.stderr
+        sheet = "sequence,run,stop,on,off\n" + "".join(f"{n},{row}" for n, row in enumerate(rows))
+    return subprocess.check_output(command, input=sheet, text=True)
+
+
 def audit(routes, ends, trips, party, slips, allowance, naming=name_stops, both_ways=False):
     """Gives each run up to `slips` miscounts, and returns how many runs were set aside."""
     miscounts = {f"r{n}": rng.randint(0, slips) for n in range(len(routes))}
@@ -82,10 +94,8 @@ def audit(routes, ends, trips, party, slips, allowance, naming=name_stops, both_
     if both_ways:
         pairs |= {(destination, origin) for origin, destination in pairs}
         command.append("--both-ways")
-    sheet = "run,stop,on,off\n" + "".join(rows)
-    report = subprocess.run(command, input=sheet, stdout=subprocess.PIPE, text=True, check=True)
 
-    summary, *rest = report.stdout.split("\n== ")
+    summary, *rest = report_on(rows, command).split("\n== ")
     sections = {section.split(" ")[0]: section for section in rest[:-2]}
     heading, answers, coverage = summary.split("\n\n")
     listed = re.match(r"Riders from (.*)\n +to (.*)", heading).groups()
