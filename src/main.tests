@@ -306,6 +306,85 @@ test "rising sequence numbers show that two equal rows are both meant" with scen
   })
 }
 
+test "an answer that rests on a repair says so" with scenarios {
+  with_tool(() => {
+    input = "run,stop,on,off\n0700,Elm,5,0\n0700,Oak,5,0\n0700,Mill,0,5\n"
+    tables = both_tables(5, """
+      Run 0700: 5 of 5 riders
+      #  From  #  To    Riders  Asked
+      1  Elm   3  Mill       5  yes
+      """)
+
+    expect run_command("- {elm_to_mill}", input: input) == CommandResult {
+      stdout: """
+        Riders from Elm
+                 to Mill
+
+        Smallest possible: 5
+        Largest possible:  5
+
+        That's out of 5 riders on 1 run, 1 of them repaired.
+        Other repairs, just as small, may give other answers.
+
+        == Repairs ==
+
+        Run 0700: 5 changes
+        #  Stop  Count  Counted  Repaired
+        2  Oak   on           5         0
+        {tables}
+        """,
+    }
+  })
+}
+
+test "one repaired day is enough for that warning, and each heading has its date" with scenarios {
+  with_tool(() => {
+    input = """
+      run,Sequence,stop,on,off,DATE
+      0700,1,Elm,5,0,Mon
+      0700,2,Mill,0,5,Mon
+      0730,0,Elm,2,0,Mon
+      0730,7,Mill,0,2,Mon
+      0700,1,Elm,4,0,Tue
+      0700,2,Mill,0,3,Tue
+      """
+
+    tables = both_tables(10, """
+      Run 0700 (Mon): 5 of 5 riders
+      #  From  #  To    Riders  Asked
+      1  Elm   2  Mill       5  yes
+
+      Run 0730 (Mon): 2 of 2 riders
+      #  From  #  To    Riders  Asked
+      1  Elm   2  Mill       2  yes
+
+      Run 0700 (Tue): 3 of 3 riders
+      #  From  #  To    Riders  Asked
+      1  Elm   2  Mill       3  yes
+      """)
+
+    expect run_command("- {elm_to_mill}", input: input) == CommandResult {
+      stdout: """
+        Riders from Elm
+                 to Mill
+
+        Smallest possible: 10
+        Largest possible:  10
+
+        That's out of 10 riders on 3 runs, 1 of them repaired.
+        Other repairs, just as small, may give other answers.
+
+        == Repairs ==
+
+        Run 0700 (Tue): 1 change
+        #  Stop  Count  Counted  Repaired
+        1  Elm   on           4         3
+        {tables}
+        """,
+    }
+  })
+}
+
 test "a reader that goes away ends the tool with 141" with scenarios {
   with_tool(() => {
     process = start_command("counts.csv {elm_to_mill}")
