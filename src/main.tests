@@ -397,7 +397,7 @@ type Day = List<[(Stop, Few, Few); 5]> where 1 <= it.size <= 4
 type Stops = List<Stop> where 1 <= it.size <= 4
 type WholePercent = Int where 0 <= it <= 100
 
-test "the answers and the runs set aside are the model's" (
+test "the answers, their warning and the runs set aside are the model's" (
   day: Day,
   from: Stops,
   to: Stops,
@@ -409,7 +409,7 @@ test "the answers and the runs set aside are the model's" (
   // This run is always kept, and makes every stop known.
   var sheet = Stop.all.map(stop => "empty,{stop.name},0,0,{Int(stop)}\n").join("")
   var last_column = "note"  // It's only a sequence if a doubled row needs one.
-  var smallest = 0, largest = 0, set_aside = List<Text>()
+  var smallest = 0, largest = 0, set_aside = List<Text>(), rests_on_repair = false
   for number, counted in day {
     visits = model.visits_of(counted)
     for at, visit in visits {
@@ -425,6 +425,7 @@ test "the answers and the runs set aside are the model's" (
       continue
     }
 
+    if model.every_story(visits).is_empty() { rests_on_repair = true }
     answers = model.every_story(repaired).map(story => story.count(rider => {
       (start, end) = (counted[rider.from].0, counted[rider.to].0)
       (from.has(start) and to.has(end)) or (both_ways and from.has(end) and to.has(start))
@@ -445,6 +446,7 @@ test "the answers and the runs set aside are the model's" (
 
     expect outcome.exit_code == 0
     expect outcome.stdout.contains("Smallest possible: {smallest}\nLargest possible:  {largest}\n")
+    expect outcome.stdout.contains("repaired.\nOther repairs, just as small") == rests_on_repair
     rows = outcome.stdout.lines().filter(line => line.starts_with("r"))
     expect rows.map(row => row.words().list().join(" ")) == set_aside
   })
