@@ -5,11 +5,6 @@
 - **What is one "count change"?** Here it's one rider added to or taken from one count, so turning
   7 into 4 is three changes. The other reading, the number of counts that differ, would rate 70 to 4
   as no worse than 5 to 4.
-- **Which repair, when several are equally small?** Lowering counts is always among the smallest, so
-  a repair never invents a rider. Of those repairs, it keeps the counts at earlier stops. The bounds
-  hold for that one repair, and another could give other bounds. With 5 on at Elm, 5 on at Oak and 5
-  off at Mill, it says that 5 must have gone from Elm to Mill, though an equally small repair has 0.
-  The alternative is bounds over all the smallest repairs, whose two tables would differ in counts.
 - **May a rider go all the way round a loop?** The spec says that nobody gets off at the stop where
   they boarded. Here that also holds when a run serves the stop a second time. To allow such a trip,
   give the second visit its own name. Otherwise those riders are repaired away, as miscounts.
@@ -27,7 +22,8 @@
 3. My counts are changed as little as possible, and a run that balances isn't changed at all. No
    count is ever raised, and a tie keeps the counts at earlier stops.
 4. No trip table has fewer of the riders I asked about than the smallest answer, or more than the
-   largest, and each answer is what its own table adds up to.
+   largest, and each answer is what its own table adds up to. That's for the one repair that was
+   chosen, so if any run in the answers was repaired, the report says that others may differ.
 5. A run is set aside exactly when it needs more repair than I allow. It's then reported, with
    just how many changes it needs and how many I allowed, and adds nothing to the answers.
 6. A mistake in my counts or my question is refused, and never turns into a plausible answer. The

@@ -18,6 +18,7 @@ The report begins like this, and goes on to the other runs and the largest answe
     Largest possible:  5
 
     That's out of 20 riders on 3 runs, 1 of them repaired.
+    Other repairs, just as small, may give other answers.
 
     == Set aside, and not in the answers: 1 run ==
 

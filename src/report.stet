@@ -49,7 +49,7 @@ fn answers(findings: Findings) -> Text {
   riders = findings.solved.sum(solved => all_riders(solved)).with_noun("rider", "riders")
   runs = findings.solved.size.with_noun("run", "runs")
   repaired = findings.solved.count(solved => solved.repair.changes > 0)
-  """
+  var text = """
 
     Smallest possible: {findings.riders(:smallest).with_commas()}
     Largest possible:  {findings.riders(:largest).with_commas()}
@@ -57,6 +57,12 @@ fn answers(findings: Findings) -> Text {
     That's out of {riders} on {runs}, {repaired} of them repaired.
 
     """
+
+  if repaired > 0 {
+    text.add("Other repairs, just as small, may give other answers.\n")
+  }
+
+  text
 }
 
 fn set_aside(all: [SetAside]) -> Text {

@@ -5,6 +5,7 @@ Smallest possible: 1
 Largest possible:  3
 
 That's out of 13 riders on 2 runs, 1 of them repaired.
+Other repairs, just as small, may give other answers.
 
 == Repairs ==
 
