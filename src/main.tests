@@ -385,6 +385,46 @@ test "one repaired day is enough for that warning, and each heading has its date
   })
 }
 
+test "a stop that's only on set-aside runs is named, and doesn't look unused" with scenarios {
+  with_tool(() => {
+    input = """
+      run,stop,on,off
+      0700,Elm,5,0
+      0700,Mill,0,5
+      0730,Elm,40,0
+      0730,School,0,30
+      0730,Pool,0,3
+      0730,Zoo,0,4
+      """
+
+    tables = both_tables(0, """
+      Run 0700: 0 of 5 riders
+      #  From  #  To    Riders  Asked
+      1  Elm   2  Mill       5
+      """)
+
+    command = "- --from Elm --from Zoo --to School --to Zoo --max-repair 2"
+    expect run_command(command, input: input) == CommandResult {
+      stdout: """
+        Riders from Elm, Zoo
+                 to School, Zoo
+
+        Smallest possible: 0
+        Largest possible:  0
+
+        That's out of 5 riders on 1 run, 0 of them repaired.
+        Only on set-aside runs, so not in the answers: Zoo, School
+
+        == Set aside, and not in the answers: 1 run ==
+
+        Run   Changes needed  Allowed
+        0730               3        2
+        {tables}
+        """,
+    }
+  })
+}
+
 test "a reader that goes away ends the tool with 141" with scenarios {
   with_tool(() => {
     process = start_command("counts.csv {elm_to_mill}")
