@@ -523,3 +523,50 @@ test "no trip joins two dates, and each day's run is treated as if it had its ow
     expect outcome == run_command(command, input: renamed)
   })
 }
+
+// What becomes of a run when 1 change is allowed.
+table Fate  | changes: Int {
+  balanced  | 0
+  repaired  | 1
+  set_aside | 2
+}
+
+type Fates = List<(Fate, Stops)> where it.size <= 3
+
+test "an answer ends by naming each of the question's stops that no run in it calls at" (
+  fates: Fates,
+  from: Stops,
+  to: Stops,
+) with scenarios {
+  // The last run makes every stop known. The riders at the depot are all that need repair.
+  var sheet = "run,stop,on,off\n"
+  for number, (fate, stops) in fates {
+    sheet.add("{number},depot,{fate.changes},0\n")
+    for stop in stops { sheet.add("{number},{stop.name},0,0\n") }
+  }
+
+  for stop in Stop.all { sheet.add("last,{stop.name},1,0\n") }
+
+  kept = fates.filter(((fate, _)) => fate is not :set_aside)
+  var missing = List<Text>(), ending = "of them repaired.\n"
+  for stop in from + to {
+    if not kept.any(((_, stops)) => stops.has(stop)) { missing.push_unique(stop.name) }
+  }
+
+  if kept.any(((fate, _)) => fate is :repaired) {
+    ending.add("Other repairs, just as small, may give other answers.\n")
+  }
+
+  if not missing.is_empty() {
+    ending.add("Only on set-aside runs, so not in the answers: {missing.join(", ")}\n")
+  }
+
+  if kept.is_empty() { ending = "since every run was set aside.\n" }
+
+  origins = from.map(stop => "--from {stop.name}").join(" ")
+  with_tool(() => {
+    write_file("ends.csv", "group,stop\n" + to.map(stop => "there,{stop.name}\n").join(""))
+    outcome = run_command("- --groups ends.csv --to there {origins} --max-repair 1", input: sheet)
+    expect outcome.stdout.contains("{ending}\n== Set aside")
+  })
+}
