@@ -54,7 +54,8 @@
   invisible characters, the style of a quote or a dash, or how a letter is encoded.
 - A question is refused if it names something unknown, something that's both a stop and a group, or
   a group with a stop that's on no run. A stop that's only on set-aside runs is still known, and
-  has no riders in the answers.
+  has no riders in the answers. If there's an answer, it lists each such stop of the question once,
+  in the heading's order.
 - `--from` and `--to` may share stops, and no rider is counted twice.
 - A second `--groups` or `--max-repair` is refused.
 - A percentage may have two decimal places, and the changes that it allows are rounded down.

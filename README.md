@@ -63,6 +63,8 @@ The counts may also have either or both of these columns:
 
 A change is one rider in one count. Where repairs tie, it lowers counts, and keeps those at earlier
 stops. **The answers hold for the repaired counts,** so keep `--max-repair` tight if they're close.
+Under the answers, the report warns if they rest on a repair, and names any of the question's stops
+that are only on set-aside runs.
 
 It exits with 0 for an answer, 1 if every run was set aside, 2 for a mistake in the input or the
 options, and 3 if output was lost. 6,000 runs of 60 stops take about ten seconds. One

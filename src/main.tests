@@ -180,6 +180,15 @@ test "names can't send control characters to the terminal" with scenarios {
   })
 }
 
+test "dates and set-aside stops can't send control characters either" with scenarios {
+  with_tool(() => {
+    input = "run,date,stop,on,off\nr,\u{1b}1,a,0,0\nr,\u{1b}2,\u{1b}b,0,1\n"
+    printed = run_command("- --from a --to \u{1b}b --max-repair 0", input: input).stdout
+    expect printed.contains("Run r (\u{fffd}1)") and printed.contains("answers: \u{fffd}b\n")
+    expect not printed.contains("\u{1b}")
+  })
+}
+
 test "counts that can't be read are refused" with scenarios {
   with_tool(() => {
     write_file("short.csv", "run,stop,on\n")

@@ -8,7 +8,7 @@ import ./study { Findings, SetAside, Solved }
 
 pub fn write(question: Question, findings: Findings, print: fn([u8]) fails io.Error) {
   print(heading(question))
-  print(answers(findings))
+  print(answers(question, findings))
   if not findings.set_aside.is_empty() { print(set_aside(findings.set_aside)) }
   if findings.solved.is_empty() { return }
 
@@ -31,7 +31,7 @@ fn heading(question: Question) -> Text {
 
 fn stop_list(stops: Set<Text>) -> Text { replace_control_chars(stops.keys().join(", ")) }
 
-fn answers(findings: Findings) -> Text {
+fn answers(question: Question, findings: Findings) -> Text {
   claim if not findings.solved.is_empty() {
     result.starts_with(
       "\nSmallest possible: ".bytes
@@ -60,6 +60,11 @@ fn answers(findings: Findings) -> Text {
 
   if repaired > 0 {
     text.add("Other repairs, just as small, may give other answers.\n")
+  }
+
+  left_out = findings.stops_left_out(question)
+  if not left_out.is_empty() {
+    text.add("Only on set-aside runs, so not in the answers: {stop_list(left_out)}\n")
   }
 
   text

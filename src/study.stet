@@ -22,6 +22,23 @@ pub fn Solved.bound(self, goal: Goal) -> read Bound {
 
 pub fn Findings.riders(self, goal: Goal) -> Int { @solved.sum(each => each.bound(goal).riders) }
 
+// The question's stops that no run in the answers calls at, with those in `from` first.
+pub fn Findings.stops_left_out(self, question: Question) -> Set<Text> {
+  claim every stop: Text {
+    result.has(stop)
+      == ((question.from.has(stop) or question.to.has(stop)) and every solved in @solved {
+        every visit in solved.run.visits { visit.stop != stop }
+      })
+  }
+
+  var answered = Set<Text>()
+  for solved in @solved {
+    for visit in solved.run.visits { answered.add(visit.stop) }
+  }
+
+  question.from.union(question.to).difference(answered)
+}
+
 pub spec fn is_solved(solved: Solved, question: Question) -> Bool {
   is_smallest_change(solved.run.visits, solved.repair)
     and is_bound(solved.repair.visits, question, :smallest, solved.smallest)
