@@ -22,17 +22,23 @@ pub fn Solved.bound(self, goal: Goal) -> read Bound {
 
 pub fn Findings.riders(self, goal: Goal) -> Int { @solved.sum(each => each.bound(goal).riders) }
 
+spec fn calls_at(kept: [Solved], stop: Text) -> Bool {
+  any solved in kept {
+    any visit in solved.run.visits { visit.stop == stop }
+  }
+}
+
 // The question's stops that no run in the answers calls at, with those in `from` first.
 pub fn Findings.stops_left_out(self, question: Question) -> Set<Text> {
   claim every stop: Text {
     result.has(stop)
-      == ((question.from.has(stop) or question.to.has(stop)) and every solved in @solved {
-        every visit in solved.run.visits { visit.stop != stop }
-      })
+      == ((question.from.has(stop) or question.to.has(stop)) and not calls_at(@solved, stop))
   }
 
   var answered = Set<Text>()
-  for solved in @solved {
+  for at, solved in @solved {
+    invariant every stop: Text { answered.has(stop) == calls_at(@solved[..at], stop) }
+
     for visit in solved.run.visits { answered.add(visit.stop) }
   }
 
