@@ -44,6 +44,9 @@ pub fn SheetError.message(self) -> Text {
 // What one row of the counts says.
 data Entry { run: RunId, sequence: Count?, visit: Visit }
 
+// What the rows said, in order, in the call that a claim is about.
+spec fn entries_read() -> List<Entry> { read_entry.calls.filter_map(call => call.result) }
+
 spec fn visits_of(all: [Run]) -> List<(RunId, Visit)> {
   all.flat_map(run => run.visits.map(visit => (run.id, visit)))
 }
@@ -55,31 +58,60 @@ spec fn are_whole(all: [Run]) -> Bool {
   }
 }
 
+spec fn rises(a: Entry, b: Entry) -> Bool {
+  a.sequence is some(low) and b.sequence is some(high) and low < high
+}
+
+// A trip goes from one row of a run to a later one, so this leaves it only higher numbers to go to.
+spec fn only_go_forward(entries: [Entry]) -> Bool {
+  every to in 0..entries.size {
+    every from in 0..to {
+      if entries[from].run == entries[to].run { rises(entries[from], entries[to]) }
+    }
+  }
+}
+
+spec fn are_numbered(entries: [Entry]) -> Bool {
+  every entry in entries { entry.sequence is not none }
+}
+
+// No riders are counted again by a copy of the row above.
+spec fn has_no_doubles(entries: [Entry]) -> Bool {
+  every at in 1..entries.size {
+    if entries[at] == entries[at - 1] { entries[at].visit.on + entries[at].visit.off == 0 }
+  }
+}
+
 // Reads a sheet with a row for each visit.
 pub fn read_runs(text: Str) -> List<Run> {
   // Every row that's read becomes one visit of the run with its name and date, in order.
   claim if succeeds {
-    visits_of(result)
-      == read_entry.calls.filter_map(call => call.result).map(entry => (entry.run, entry.visit))
+    visits_of(result) == entries_read().map(entry => (entry.run, entry.visit))
   }
 
+  claim if succeeds and are_numbered(entries_read()) { only_go_forward(entries_read()) }
+  claim if succeeds { has_no_doubles(entries_read()) }
   claim if succeeds { are_whole(result) }
   claim if succeeds { read_entry never failed }
 
-  var gathered = Gathered {}, previous: Entry? = none
+  var gathered = Gathered {}
   var run_names = Spellings.new(), dates = Spellings.new(), stop_names = Spellings.new()
   for_each_row(text, ["run", "stop", "on", "off"], ["date", "sequence"], row => {
     entry = read_entry(row)
     check_spelling(edit run_names, entry.run.name, row.line)
     if entry.run.date is some(date) { check_spelling(edit dates, date, row.line) }
     check_spelling(edit stop_names, entry.visit.stop, row.line)
-    if previous is some(above) and above.run == entry.run { check_follows(above, entry, row.line) }
-
     gathered.add(entry, row.line)
-    previous = entry
   })
 
+  prove gathered.entries == entries_read()
   gathered.all
+}
+
+spec fn may_follow(above: Entry, entry: Entry) -> Bool {
+  if above.run != entry.run { return true }
+  if are_numbered([above, entry]) { return rises(above, entry) }
+  above.visit != entry.visit or entry.visit.on + entry.visit.off == 0
 }
 
 // Holds a row against the one above it in its run.
@@ -93,22 +125,33 @@ fn check_follows(above: Entry, entry: Entry, line: Int) {
   }
 }
 
-// The runs in the rows so far.
-type Gathered { all: List<Run> = [], ids: Set<RunId> = Set() }
+// The runs in the rows so far. A Run has no use for sequence numbers, so the claims about those are
+// made of `entries`, which is every row that was added.
+type Gathered {
+  all: List<Run> = [],
+  ids: Set<RunId> = Set(),
+  previous: Entry? = none,
+  entries: ProofOnly<List<Entry>> = proof_only([]),
+}
   claim are_whole(@all)
   claim every id: RunId {
     @ids.has(id) == any run in @all { run.id == id }
   }
+  claim visits_of(@all) == @entries.map(entry => (entry.run, entry.visit))
+  claim @previous == @entries.last() and @previous?.run == @all.last()?.id
+  claim every entry in @entries { @ids.has(entry.run) }
+  claim if are_numbered(@entries) { only_go_forward(@entries) }
+  claim has_no_doubles(@entries)
 
 // A run that comes back after another's rows is refused, since it's likelier to be another journey
 // than more of the same one.
 fn Gathered.add(edit self, entry: Entry, line: Int) {
-  claim if succeeds {
-    visits_of(@all) == visits_of(old @all) + [(entry.run, entry.visit)]
-  }
+  claim if succeeds { @entries == old @entries + [entry] }
+  claim fails
+    == ((any at, run in old @all { run.id == entry.run and at < old @all.size - 1 })
+      or (old @previous is some(above) and not may_follow(above, entry)))
 
-  claim fails == any at, run in old @all { run.id == entry.run and at < old @all.size - 1 }
-
+  if @previous is some(above) and above.run == entry.run { check_follows(above, entry, line) }
   if @all.last()?.id != entry.run {
     if @ids.has(entry.run) { fail SheetError { line, problem: :split_run(entry.run) } }
 
@@ -117,6 +160,8 @@ fn Gathered.add(edit self, entry: Entry, line: Int) {
   }
 
   @all[@all.size - 1].visits.push(entry.visit)
+  @previous = entry
+  @entries = proof_only(@entries + [entry])
 }
 
 fn read_entry(row: Row) -> Entry {
