@@ -2,34 +2,29 @@
 
 ## Open questions about the spec
 
-- **What is one "count change"?** Here it's one rider added to or taken from one count, so turning
-  7 into 4 is three changes. The other reading, the number of counts that differ, would rate 70 to 4
-  as no worse than 5 to 4.
-- **May a rider go all the way round a loop?** The spec says that nobody gets off at the stop where
-  they boarded. Here that also holds when a run serves the stop a second time. To allow such a trip,
-  give the second visit its own name. Otherwise those riders are repaired away, as miscounts.
-- **Should a stop that's misspelled in the counts be refused?** "Oak" beside "oak" is, even if
-  they're meant as two codes. But "Oak" on one run and "Okk" or "Oak St" on another are two stops,
-  and a question about one leaves out the other's riders. Catching that would take a list of stops.
-- **Should there be a limit when `--max-repair` isn't given?** There's none. A "Total" row or a run
-  that's listed backward is repaired like any miscount. The repair is printed, but the run goes into
-  the answers.
+- **Should several rows that are pasted twice be refused?** Without a sequence column, a row is only
+  held against the one above it. So Elm, Mill, Elm, Mill with the same counts is taken as two laps,
+  and its riders are counted twice with no repair. A real shuttle's counts could look just the same.
 
 ## Rules that must always hold
 
 1. Every trip table has whole riders, and matches the repaired counts exactly.
-2. Nobody gets off before boarding, or at the stop where they boarded.
-3. My counts are changed as little as possible, and a run that balances isn't changed at all. No
-   count is ever raised, and a tie keeps the counts at earlier stops.
+2. Nobody gets off before boarding, or at the stop where they boarded, even by riding round a loop.
+3. My counts are changed as little as possible, and a run that balances isn't changed at all. A
+   change is one rider in one count. No count is ever raised, and a tie keeps the counts at earlier
+   stops.
 4. No trip table has fewer of the riders I asked about than the smallest answer, or more than the
    largest, and each answer is what its own table adds up to. That's for the one repair that was
    chosen, so if any run in the answers was repaired, the report says that others may differ.
 5. A run is set aside exactly when it needs more repair than I allow. It's then reported, with
-   just how many changes it needs and how many I allowed, and adds nothing to the answers.
-6. A mistake in my counts or my question is refused, and never turns into a plausible answer. The
-   last two open questions give the known exceptions.
+   just how many changes it needs and how many I allowed, and adds nothing to the answers. Without
+   `--max-repair`, every run is kept.
+6. A mistake in my counts or my question is refused, and never turns into a plausible answer.
+   README.md gives the known exceptions.
 7. No trip joins rows with different dates.
 8. No trip goes from a sequence number to the same or a lower one.
+9. A sheet with no `date` or `sequence` column and no doubled row gets the same repairs, answers and
+   tables as it did before those were checked.
 
 ## Other rules that a user would notice
 

@@ -70,6 +70,18 @@ It exits with 0 for an answer, 1 if every run was set aside, 2 for a mistake in 
 options, and 3 if output was lost. 6,000 runs of 60 stops take about ten seconds. One
 very long run is slower: 1,000 visits take about a second, and 4,000 over 20 seconds and 500 MB.
 
+## Mistakes that it can't see
+
+These aren't refused, and can give a wrong answer.
+
+- **Other misspellings.** "Oak" beside "oak" is refused, but "Okk" or "Oak St" is another stop, and
+  a question about Oak leaves out its riders. The same goes for runs and dates.
+- **A "Total" row** is taken as one more stop, or one more run.
+- **A run that's listed backward, with no `sequence` column,** is repaired like any miscount.
+- **Dates or sequences under other column names,** such as `day` or `stop_sequence`, are ignored.
+  Two days of one run, if they're next to each other, then become one run.
+- **A repeated row that isn't next to its original,** with no `sequence` column, is another visit.
+
 ## What's proved, checked and tested
 
 **Checked on every run.** The solver isn't proved. Its results are checked, and the command stops
@@ -91,9 +103,15 @@ with no report if a check fails. It's proved that, for results that pass:
 
 **Proved, with no check to pass.**
 
-- Each row that's read becomes one visit of the run that it names, in order, with the names and
-  counts from its own columns. A row that brings back an earlier run's name is refused. A group has
-  just the stops in its rows. This starts from the rows that the CSV reader hands over.
+- Each row that's read becomes one visit of the run with its name and date, in order, with the names
+  and counts from its own columns. A trip is within one run, so none joins two dates. A row that
+  brings back an earlier run is refused. A group has just the stops in its rows. This, and the next
+  point, start from the rows that the CSV reader hands over.
+- If the rows have sequence numbers, each is greater than every earlier one in its run, so a trip to
+  a later row goes to a higher number. If they don't, no row with riders has the same run, stop and
+  counts as the row above it.
+- The stops that are found to be only on set-aside runs are just those of the question that no run
+  in the answers calls at. Their order, and the line that lists them, are only tested.
 - A question is accepted exactly when each name is a stop or a group but not both, and each stop of
   a named group is on some run. It's then about just the stops that those names stand for.
 - The report is given the findings for those runs, that question and the limit in the options, and
@@ -110,7 +128,7 @@ with no report if a check fails. It's proved that, for results that pass:
   only the empty rows, and accepting every good sheet. Generated sheets have to read back as they
   were written.
 - Refusing names that look alike, such as "Oak" and "oak", and stray quotes that would hide rows.
-  Other misspellings, and rows that are repeated or out of order, aren't detected.
 - The rest of the report, printing it, the messages and the exit codes. On small runs, the printed
-  answers and set-aside rows are compared with a model's. test/large.py audits the printed tables
-  of large ones, with and without `--both-ways`, `--groups` and a percentage.
+  answers, the warning about other repairs and the set-aside rows are compared with a model's.
+  test/large.py audits the printed tables of large ones, with and without `--both-ways`, `--groups`
+  and a percentage.
