@@ -66,6 +66,9 @@ stops. **The answers hold for the repaired counts,** so keep `--max-repair` tigh
 Under the answers, the report warns if they rest on a repair, and names any of the question's stops
 that are only on set-aside runs.
 
+Nobody rides round a loop to the stop where they boarded, so such riders are repaired away. To allow
+the trip, give the second visit its own name.
+
 It exits with 0 for an answer, 1 if every run was set aside, 2 for a mistake in the input or the
 options, and 3 if output was lost. 6,000 runs of 60 stops take about ten seconds. One
 very long run is slower: 1,000 visits take about a second, and 4,000 over 20 seconds and 500 MB.
