@@ -2,9 +2,7 @@
 
 ## Open questions about the spec
 
-- **Should several rows that are pasted twice be refused?** Without a sequence column, a row is only
-  held against the one above it. So Elm, Mill, Elm, Mill with the same counts is taken as two laps,
-  and its riders are counted twice with no repair. A real shuttle's counts could look just the same.
+None.
 
 ## Rules that must always hold
 
@@ -12,19 +10,30 @@
 2. Nobody gets off before boarding, or at the stop where they boarded, even by riding round a loop.
 3. My counts are changed as little as possible, and a run that balances isn't changed at all. A
    change is one rider in one count. No count is ever raised, and a tie keeps the counts at earlier
-   stops.
+   stops. With `--doubt`, this repair gives the "Without doubt" line, and the tables follow rule 12.
 4. No trip table has fewer of the riders I asked about than the smallest answer, or more than the
-   largest, and each answer is what its own table adds up to. That's for the one repair that was
-   chosen, so if any run in the answers was repaired, the report says that others may differ.
+   largest, and each answer is what its own table adds up to. Without `--doubt`, that's for the one
+   repair that was chosen, so if any run in the answers was repaired, the report says that others
+   may differ.
 5. A run is set aside exactly when it needs more repair than I allow. It's then reported, with
    just how many changes it needs and how many I allowed, and adds nothing to the answers. Without
-   `--max-repair`, every run is kept.
+   `--max-repair`, every run is kept. `--doubt` brings no run back.
 6. A mistake in my counts or my question is refused, and never turns into a plausible answer.
    README.md gives the known exceptions.
 7. No trip joins rows with different dates.
 8. No trip goes from a sequence number to the same or a lower one.
 9. A sheet with no `date` or `sequence` column and no doubled row gets the same repairs, answers and
    tables as it did before those were checked.
+10. With `--doubt`, a run's budget is what the limit gives it, or the changes that it needs if that's
+    more. `--max-repair` doesn't cap it, and it never moves between runs. The answers are the exact
+    smallest and largest over all balanced counts within each kept run's budget. A count may go up
+    or down, from 0 to 1,000,000,000, and no stop is added.
+11. So if each kept run's true counts are within its budget, the true ridership on those runs is
+    between the two answers. More doubt never narrows the range, and it always includes the range
+    without doubt.
+12. With `--doubt`, each table matches exactly the counts as changed above it, within its run's
+    budget. Those are rule 3's repair if that reaches the bound. Otherwise they have the fewest
+    changes that reach it, and then the fewest riders in all.
 
 ## Other rules that a user would notice
 
@@ -38,6 +47,7 @@
   it in its run. Rows are never sorted.
 - Without a `sequence` column, a row is refused if it has the stop and both counts of the row above
   it in its run, unless both counts are 0. Empty rows between them, and other columns, don't matter.
+  Several rows that are pasted twice are accepted, as another lap.
 - Columns may be in any order and case, and others are ignored. A column that's read can't come
   twice. In the groups, only `group` and `stop` are read.
 - Commas, semicolons, tabs or bars may separate them. Files are UTF-8, and empty rows are skipped.
@@ -52,6 +62,9 @@
   has no riders in the answers. If there's an answer, it lists each such stop of the question once,
   in the heading's order.
 - `--from` and `--to` may share stops, and no rider is counted twice.
-- A second `--groups` or `--max-repair` is refused.
+- A second `--groups`, `--max-repair` or `--doubt` is refused.
 - A percentage may have two decimal places, and the changes that it allows are rounded down.
+- With `--doubt`, the report gives the kept runs' budgets added up, and the answers and riders
+  without doubt, in place of the "That's out of" and "Other repairs" lines. It has no Repairs
+  section. If every run is set aside, `--doubt` makes no difference to it.
 - Tables leave out trips that nobody made. Other tables may give the same answer.

@@ -84,6 +84,7 @@ These aren't refused, and can give a wrong answer.
 - **Dates or sequences under other column names,** such as `day` or `stop_sequence`, are ignored.
   Two days of one run, if they're next to each other, then become one run.
 - **A repeated row that isn't next to its original,** with no `sequence` column, is another visit.
+  So several rows that are pasted twice pass as another lap, and their riders are counted twice.
 
 ## What's proved, checked and tested
 
