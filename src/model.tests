@@ -47,6 +47,18 @@ pub fn nearest_balanced(visits: [Visit]) -> List<List<Visit>> {
   }
 }
 
+// Returns every balanced run that's no more than `budget` single changes away, with how many it is.
+pub fn balanced_within(visits: [Visit], budget: Int) -> List<(List<Visit>, Int)> {
+  var all = List<(List<Visit>, Int)>()
+  for changes in 0..=budget {
+    var found = List<List<Visit>>()
+    add_balanced(visits, 0, changes, edit found)
+    for balanced in found { all.push((balanced, changes)) }
+  }
+
+  all
+}
+
 // Tries each way to spend all of `changes` on the counts from `first` on. A visit has two counts.
 fn add_balanced(visits: [Visit], first: Int, changes: Int, edit found: List<List<Visit>>) {
   if changes == 0 {

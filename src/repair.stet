@@ -99,7 +99,7 @@ fn raises_a_count(counted: [Visit], repaired: [Visit]) -> Bool {
   false
 }
 
-fn count_changes(a: [Visit], b: [Visit]) -> Int {
+pub fn count_changes(a: [Visit], b: [Visit]) -> Int {
   require a.size == b.size
   claim result == changes_between(a, b)
 

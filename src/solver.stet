@@ -3,7 +3,7 @@
 // check what it returns.
 import graph
 import ./prices { Price }
-import ./runs { Count, Visit }
+import ./runs { Count, Visit, max_count }
 import ./trips { Trip, can_ride }
 
 // `trips` are in order, and none is empty. `cut_prices` mark the bottleneck that keeps more riders
@@ -36,19 +36,74 @@ pub fn pair_up(visits: [Visit], cost: fn(Size, Size) -> u32) -> Pairing {
   network = graph.Network.from_edges(sink + 1, edges) else panic("a run has under 2^30 rides")
   flow = network.min_cost_flow(source, sink, capacities, costs, Int.max_value())
 
-  var found = List<Trip>()
-  for edge, (from, to) in rides {
-    riders = Count.of(flow.edge_flows[edge]) else panic("a trip's riders all boarded")
-    if riders > 0 { found.push(Trip { from, to, riders }) }
-  }
-
   // Rides to a visit where nobody got off have no edge, so the cut says nothing about those.
   cut_prices = List.filled_by(size, at => Price {
     on: if flow.is_source_side[at] { 1 } else { -1 },
     off: if flow.is_source_side[size + at] or visits[at].off == 0 { -1 } else { 1 },
   })
 
-  Pairing { trips: found, cut_prices }
+  Pairing { trips: trips_along(rides, flow), cut_prices }
+}
+
+// Returns the cheapest table whose counts are within `budget` changes of these, where each change
+// costs 1. The budget must be enough to balance the run.
+//
+// Two more nodes stand for the changes. `spare` supplies the riders who raise a boarding or lower
+// an alighting, and `excess` takes those who lower a boarding or raise an alighting. For the counts
+// to balance, the two totals have to differ by the run's surplus of boardings. That settles each
+// node's part of the budget, so one flow gives the exact answer in whole riders.
+pub fn cheapest_within(counted: [Visit], budget: Int, cost: fn(Size, Size) -> i32) -> List<Trip> {
+  size = counted.size
+  (spare, excess, source, sink) = (2 * size, 2 * size + 1, 2 * size + 2, 2 * size + 3)
+  rides = possible_rides(counted)
+
+  // The flow's costs can't be negative. All of it crosses just one edge with a toll, so the toll
+  // favors no table.
+  toll = -min(rides.map(((from, to)) => cost(from, to)).min() else 0, 0)
+
+  // The rides come first, so that their edges have the same numbers as they do.
+  var pipes = Pipes {}
+  for (from, to) in rides { pipes.add(from, size + to, max_count, toll + cost(from, to)) }
+  for at, visit in counted {
+    pipes.add(source, at, visit.on, 0)
+    pipes.add(spare, at, max_count - visit.on, 1)
+    pipes.add(at, excess, visit.on, toll + 1)
+    pipes.add(size + at, sink, visit.off, 0)
+    pipes.add(size + at, excess, max_count - visit.off, 1)
+    pipes.add(spare, size + at, visit.off, toll + 1)
+  }
+
+  surplus = counted.sum(visit => visit.on - visit.off)
+  pipes.add(source, spare, (budget - surplus) / 2, 0)
+  pipes.add(excess, sink, (budget + surplus) / 2, 0)
+  pipes.add(spare, excess, budget / 2, toll)  // This carries the budget that isn't used.
+
+  network = graph.Network.from_edges(sink + 1, pipes.edges) else panic("a run has under 2^30 rides")
+  flow = network.min_cost_flow(source, sink, pipes.capacities, pipes.costs, Int.max_value())
+  trips_along(rides, flow)
+}
+
+// The edges of a network, with what each can carry and what it charges for a rider.
+type Pipes { edges: List<(Int, Int)> = [], capacities: List<u32> = [], costs: List<u32> = [] }
+
+// A budget may not fit in 32 bits, so a capacity above any count's is spread over several edges.
+fn Pipes.add(edit self, from: Int, to: Int, capacity: Int, cost: i32) {
+  for carried in 0..capacity by max_count {
+    @edges.push((from, to))
+    @capacities.push(u32(min(capacity - carried, max_count)))
+    @costs.push(u32(cost))
+  }
+}
+
+// The flow's first edges must be the rides.
+fn trips_along(rides: [(Size, Size)], flow: graph.Flow) -> List<Trip> {
+  var found = List<Trip>()
+  for edge, (from, to) in rides {
+    riders = Count.of(flow.edge_flows[edge]) else panic("a trip's riders all boarded")
+    if riders > 0 { found.push(Trip { from, to, riders }) }
+  }
+
+  found
 }
 
 // Returns prices at which no ride's fare is above its cost, and each trip in `cheapest` pays

@@ -1,0 +1,83 @@
+import ./model { Few, Stop, route }
+import ./runs { max_count }
+
+// Each letter is a stop.
+fn ask(from: Str, to: Str) -> Question {
+  Question {
+    from: Set.of(from.char_list().map(c => "{c}")),
+    to: Set.of(to.char_list().map(c => "{c}")),
+  }
+}
+
+fn range(counted: [Visit], budget: Int, question: Question) -> (Int, Int) {
+  (
+    extreme(counted, budget, question, :smallest).bound.riders,
+    extreme(counted, budget, question, :largest).bound.riders,
+  )
+}
+
+test "a run that balances needs two changes for each rider, so an odd one is left over" {
+  run = route("ab", [4, 0], [0, 4])
+  expect range(run, each(0, 1), ask("a", "b")) == (4, 4)
+  expect range(run, each(2, 3), ask("a", "b")) == (3, 5)
+  expect range(run, 100, ask("a", "b")) == (0, 54)
+}
+
+test "a count is raised from 0, but only for a ride that's possible" {
+  run = route("aba", [0, 0, 0], [0, 0, 0])
+  expect extreme(run, 5, ask("b", "a"), :largest).repair
+    == Repair { visits: route("aba", [0, 2, 0], [0, 0, 2]), changes: 4 }
+  expect range(run, 5, ask("a", "a")) == (0, 0)
+  expect range(route("ab", [0, 0], [0, 0]), 5, ask("b", "a")) == (0, 0)
+  expect range(route("a", [3], [2]), 9, ask("a", "a")) == (0, 0)
+  expect range([], 9, ask("a", "b")) == (0, 0)
+}
+
+test "two changes can be worth more than one rider" {
+  // With one more on at a and one more off at f, the trips can be a to c, b to e and d to f.
+  run = route("abcdef", [0, 1, 0, 1, 0, 0], [0, 0, 1, 0, 1, 0])
+  expect range(run, 0, ask("ad", "cf")) == (0, 0)
+  expect range(run, 2, ask("ad", "cf")) == (0, 2)
+}
+
+test "no count is raised past the limit, even by a budget that's too large for 32 bits" {
+  run = route("abcd", [max_count, 0, 0, 0], [0, 0, 0, max_count - 1])
+  expect range(run, 50 * max_count, ask("a", "bcd")) == (0, max_count)
+  expect extreme(run, 50 * max_count, ask("ab", "cd"), :largest).repair == Repair {
+    visits: route("abcd", [max_count, max_count, 0, 0], [0, 0, max_count, max_count]),
+    changes: 2 * max_count + 1,
+  }
+}
+
+type TinyRun = List<(Stop, Few, Few)> where it.size <= 4
+type Slack = Int where 0 <= it <= 3
+
+test "it's the best story of any counts in the budget, by riders asked, changes and riders in all" (
+  run: TinyRun,
+  slack: Slack,
+  is_from: [Bool; 5],
+  is_to: [Bool; 5],
+  both_ways: Bool,
+) {
+  counted = model.visits_of(run)
+  budget = repair.repair(counted).changes + slack
+  var outcomes = List<(Int, Int, Int)>()
+  for (visits, changes) in model.balanced_within(counted, budget) {
+    for story in model.every_story(visits) {
+      asked = story.count(rider => {
+        (start, end) = (Int(run[rider.from].0), Int(run[rider.to].0))
+        (is_from[start] and is_to[end]) or (both_ways and is_from[end] and is_to[start])
+      })
+
+      outcomes.push((asked, changes, story.size))
+    }
+  }
+
+  from = Stop.all.filter(stop => is_from[Int(stop)]).map(stop => stop.name).join("")
+  to = Stop.all.filter(stop => is_to[Int(stop)]).map(stop => stop.name).join("")
+  for (goal, sign) in [(Goal.smallest, 1), (Goal.largest, -1)] {
+    found = extreme(counted, budget, Question { ..ask(from, to), both_ways }, goal)
+    expect outcomes.min_by(((asked, changes, riders)) => (sign * asked, changes, riders))
+      == (found.bound.riders, found.repair.changes, found.repair.visits.sum(visit => visit.on))
+  }
+}
