@@ -1,6 +1,7 @@
 // Answers a question over all the runs. No rider is on two runs, so each is solved alone.
 import ./allowance { Allowance, is_most_permitted, permits }
 import ./bounds { Bound, Goal, is_bound }
+import ./doubts { Doubted }
 import ./question { Question }
 import ./repair { Repair, is_smallest_change, needs_exactly }
 import ./runs { Run }
@@ -11,7 +12,12 @@ pub data Solved { run: Run, repair: Repair, smallest: Bound, largest: Bound }
 
 pub data SetAside { run: Run, needed: Int, allowed: Int }
 
-pub data Findings { solved: List<Solved>, set_aside: List<SetAside> }
+// If the counts are doubted, `doubted` has the runs of `solved` again, in the same order.
+pub data Findings {
+  solved: List<Solved>,
+  set_aside: List<SetAside>,
+  doubted: List<Doubted>? = none,
+}
 
 pub fn Solved.bound(self, goal: Goal) -> read Bound {
   match goal {
@@ -20,7 +26,12 @@ pub fn Solved.bound(self, goal: Goal) -> read Bound {
   }
 }
 
+// The answer without doubt.
 pub fn Findings.riders(self, goal: Goal) -> Int { @solved.sum(each => each.bound(goal).riders) }
+
+pub fn Findings.answer(self, goal: Goal) -> Int {
+  if @doubted is some(all) { doubts.riders(all, goal) } else { @riders(goal) }
+}
 
 spec fn calls_at(kept: [Solved], stop: Text) -> Bool {
   any solved in kept {
@@ -57,7 +68,12 @@ spec fn is_within(allowance: Allowance, run: Run) -> Bool {
   }
 }
 
-pub fn study(all: [Run], question: Question, allowance: Allowance) -> Findings {
+pub fn study(
+  all: [Run],
+  question: Question,
+  allowance: Allowance,
+  doubt: Allowance? = none,
+) -> Findings {
   claim is_range(result, question, result.riders(:smallest), result.riders(:largest))
 
   // The totals take in each run that's within the allowance, once, and no other.
@@ -104,6 +120,10 @@ pub fn study(all: [Run], question: Question, allowance: Allowance) -> Findings {
       largest = bounds.bound(repaired.visits, question, :largest)
       findings.solved.push(Solved { run, repair: repaired, smallest, largest })
     }
+  }
+
+  if doubt is some(limit) {
+    findings.doubted = findings.solved.map(solved => doubts.widen(solved, question, limit))
   }
 
   proof totals.bounds_add_up(findings, question)
