@@ -1,4 +1,4 @@
-// How much repair the analyst accepts in one run.
+// How much repair the analyst accepts in one run, or how wrong she thinks its counts may be.
 import ./runs { Visit }
 
 pub type Changes = Int where it >= 0
@@ -28,6 +28,12 @@ pub Allowance is FromText {
     :changes(try Changes.of(try text.parse_digits(10)))
   }
 }
+
+const max_doubt = 1_000_000_000
+
+// Unlike the repair that's allowed, doubt has a ceiling on its number of changes.
+pub type Doubt = Allowance
+  where it is not :changes(most) or most <= max_doubt, "must be at most 1,000,000,000 changes"
 
 pub spec fn permits(allowance: Allowance, counted: [Visit], changes: Int) -> Bool {
   match allowance {

@@ -1,7 +1,7 @@
 import cli
 import io
 import system
-import ./allowance { Allowance }
+import ./allowance { Allowance, Doubt }
 import ./question { Groups }
 import ./report
 import ./sheets
@@ -16,12 +16,17 @@ data Options {
   both_ways: Bool,  // count the trips in the opposite direction too
   groups: cli.File?,  // a CSV file with the columns group and stop
   max_repair: Allowance = :share(100),  // set aside a run that needs more changes, as in 4 or 5%
+  doubt: Doubt?,  // allow for this many miscounts in each run, as in 4 or 5%
 }
 
 type Names = List<Text> where it.size > 0, "name at least one stop or group"
 
 Options is cli.Cli {
-  counts as "COUNTS", from as "--from NAME", to as "--to NAME", max_repair as "--max-repair LIMIT"
+  counts as "COUNTS",
+  from as "--from NAME",
+  to as "--to NAME",
+  max_repair as "--max-repair LIMIT",
+  doubt as "--doubt LIMIT"
 }
 
 type Failure = all_set_aside | bad_input(Text) | write_failed(Text)
@@ -48,7 +53,7 @@ fn read_groups(file: cli.File?) -> Groups {
 }
 
 fn run(options: Options) {
-  // The report is about the question that was asked, under the allowance that was given.
+  // The report is about the question that was asked, under the limits that were given.
   claim before question.ask(searched, known, from, to, both_ways) {
     (last sheets.read_runs returned counted and counted == searched)
       and (last read_groups returned listed and identical(listed, known))
@@ -57,14 +62,17 @@ fn run(options: Options) {
       and both_ways == options.both_ways
   }
 
-  claim before study.study(studied, posed, limit) {
+  claim before study.study(studied, posed, limit, doubt) {
     (last sheets.read_runs returned counted and counted == studied)
       and (last question.ask returned resolved and identical(resolved, posed))
       and limit == options.max_repair
+      and doubt == options.doubt
   }
 
   claim before report.write(reported, found, _) {
-    any study.study(_, posed, _) returned answer { identical(posed, reported) and answer == found }
+    any study.study(_, posed, _, _) returned answer {
+      identical(posed, reported) and answer == found
+    }
   }
 
   // A mistake never turns into an answer.
@@ -78,7 +86,7 @@ fn run(options: Options) {
     fail Failure.bad_input(e.message())
   }
 
-  findings = study.study(all, asked, options.max_repair)
+  findings = study.study(all, asked, options.max_repair, options.doubt)
   io.with_stdout(print => report.write(asked, findings, print)) catch e {
     fail Failure.write_failed("the output is incomplete: {e.text()}")
   }

@@ -2,8 +2,10 @@
 import io
 import printf { replace_control_chars }
 import unicode
-import ./bounds { Goal }
+import ./bounds { Bound, Goal }
+import ./doubts { Doubted }
 import ./question { Question }
+import ./runs { Run, Visit }
 import ./study { Findings, SetAside, Solved }
 
 pub fn write(question: Question, findings: Findings, print: fn([u8]) fails io.Error) {
@@ -12,6 +14,15 @@ pub fn write(question: Question, findings: Findings, print: fn([u8]) fails io.Er
   if not findings.set_aside.is_empty() { print(set_aside(findings.set_aside)) }
   if findings.solved.is_empty() { return }
 
+  if findings.doubted is some(all) {
+    for goal in Goal.all {
+      print(trips_heading(findings, goal))
+      for doubted in all { print(doubted_tables(question, doubted, goal)) }
+    }
+
+    return
+  }
+
   repaired = findings.solved.any(solved => solved.repair.changes > 0)
   if repaired { print("\n== Repairs ==\n") }
   for solved in findings.solved {
@@ -19,8 +30,8 @@ pub fn write(question: Question, findings: Findings, print: fn([u8]) fails io.Er
   }
 
   for goal in Goal.all {
-    print("\n== Trips that give the {goal.name} answer, {findings.riders(goal).with_commas()} ==\n")
-    for solved in findings.solved { print(trip_table(question, solved, goal)) }
+    print(trips_heading(findings, goal))
+    for solved in findings.solved { print(solved_table(question, solved, goal)) }
   }
 }
 
@@ -35,9 +46,9 @@ fn answers(question: Question, findings: Findings) -> Text {
   claim if not findings.solved.is_empty() {
     result.starts_with(
       "\nSmallest possible: ".bytes
-        + decimal_with_commas(findings.riders(:smallest))
+        + decimal_with_commas(findings.answer(:smallest))
         + "\nLargest possible:  ".bytes
-        + decimal_with_commas(findings.riders(:largest))
+        + decimal_with_commas(findings.answer(:largest))
         + "\n".bytes
     )
   }
@@ -46,21 +57,13 @@ fn answers(question: Question, findings: Findings) -> Text {
     return "\nThere's no answer, since every run was set aside.\n"
   }
 
-  riders = findings.solved.sum(solved => all_riders(solved)).with_noun("rider", "riders")
-  runs = findings.solved.size.with_noun("run", "runs")
-  repaired = findings.solved.count(solved => solved.repair.changes > 0)
   var text = """
 
-    Smallest possible: {findings.riders(:smallest).with_commas()}
-    Largest possible:  {findings.riders(:largest).with_commas()}
+    Smallest possible: {findings.answer(:smallest).with_commas()}
+    Largest possible:  {findings.answer(:largest).with_commas()}
 
-    That's out of {riders} on {runs}, {repaired} of them repaired.
-
+    {basis(findings)}
     """
-
-  if repaired > 0 {
-    text.add("Other repairs, just as small, may give other answers.\n")
-  }
 
   left_out = findings.stops_left_out(question)
   if not left_out.is_empty() {
@@ -68,6 +71,29 @@ fn answers(question: Question, findings: Findings) -> Text {
   }
 
   text
+}
+
+// Says what the answers rest on.
+fn basis(findings: Findings) -> Text {
+  riders =
+    findings.solved.sum(solved => boardings(solved.repair.visits)).with_noun("rider", "riders")
+  runs = findings.solved.size.with_noun("run", "runs")
+  if findings.doubted is some(all) {
+    changes = all.sum(doubted => doubted.budget).with_noun("change", "changes")
+    smallest = findings.riders(:smallest).with_commas()
+    largest = findings.riders(:largest).with_commas()
+    return "That allows for up to {changes} on {runs}.\n"
+      + "Without doubt, it's {smallest} to {largest}, out of {riders}.\n"
+  }
+
+  repaired = findings.solved.count(solved => solved.repair.changes > 0)
+  warning = if repaired > 0 {
+    "Other repairs, just as small, may give other answers.\n"
+  } else {
+    ""
+  }
+
+  "That's out of {riders} on {runs}, {repaired} of them repaired.\n{warning}"
 }
 
 fn set_aside(all: [SetAside]) -> Text {
@@ -80,12 +106,45 @@ fn set_aside(all: [SetAside]) -> Text {
     + unicode.format_table(rows, [:left, :right, :right])
 }
 
-fn all_riders(solved: Solved) -> Int { solved.repair.visits.sum(visit => visit.on) }
+fn boardings(visits: [Visit]) -> Int { visits.sum(visit => visit.on) }
 
 fn repairs(solved: Solved) -> Text {
+  run_heading(solved.run, solved.repair.changes.with_noun("change", "changes"))
+    + change_table(solved.run.visits, solved.repair.visits)
+}
+
+fn trips_heading(findings: Findings, goal: Goal) -> Text {
+  "\n== Trips that give the {goal.name} answer, {findings.answer(goal).with_commas()} ==\n"
+}
+
+fn solved_table(question: Question, solved: Solved, goal: Goal) -> Text {
+  bound = solved.bound(goal)
+  run_heading(solved.run, riders_summary(solved.repair.visits, bound))
+    + trip_table(question, solved.repair.visits, bound)
+}
+
+// With doubt, each table has its own counts, so their changes are listed above it.
+fn doubted_tables(question: Question, doubted: Doubted, goal: Goal) -> Text {
+  found = doubted.extreme(goal)
+  riders = riders_summary(found.repair.visits, found.bound)
+  used = "{found.repair.changes.with_commas()} of {doubted.budget.with_noun("change", "changes")}"
+  changes = change_table(doubted.run.visits, found.repair.visits)
+  trips = trip_table(question, found.repair.visits, found.bound)
+  gap = if changes.is_empty() or trips.is_empty() { "" } else { "\n" }
+  run_heading(doubted.run, "{riders}, using {used}") + changes + gap + trips
+}
+
+fn riders_summary(visits: [Visit], bound: Bound) -> Text {
+  if bound.trips.is_empty() { return "no riders" }
+  "{bound.riders.with_commas()} of {boardings(visits).with_noun("rider", "riders")}"
+}
+
+fn change_table(counted: [Visit], repaired: [Visit]) -> Text {
+  if counted == repaired { return "" }
+
   var rows: List<List<Text>> = [["#", "Stop", "Count", "Counted", "Repaired"]]
-  for at, before in solved.run.visits {
-    after = solved.repair.visits[at]
+  for at, before in counted {
+    after = repaired[at]
     if before.on != after.on {
       rows.push(["{at + 1}", before.stop, "on", "{before.on}", "{after.on}"])
     }
@@ -95,30 +154,25 @@ fn repairs(solved: Solved) -> Text {
     }
   }
 
-  run_heading(solved, solved.repair.changes.with_noun("change", "changes"))
-    + unicode.format_table(rows, [:right, :left, :left, :right, :right])
+  unicode.format_table(rows, [:right, :left, :left, :right, :right])
 }
 
 // Stops are numbered along the run, to tell a loop's two visits to one stop apart.
-fn trip_table(question: Question, solved: Solved, goal: Goal) -> Text {
-  bound = solved.bound(goal)
-  if bound.trips.is_empty() { return run_heading(solved, "no riders") }
+fn trip_table(question: Question, visits: [Visit], bound: Bound) -> Text {
+  if bound.trips.is_empty() { return "" }
 
   var rows: List<List<Text>> = [["#", "From", "#", "To", "Riders", "Asked"]]
   for trip in bound.trips {
-    from = solved.repair.visits[trip.from].stop
-    to = solved.repair.visits[trip.to].stop
+    from = visits[trip.from].stop
+    to = visits[trip.to].stop
     var row: List<Text> = ["{trip.from + 1}", from, "{trip.to + 1}", to, "{trip.riders}"]
     if question.covers(from, to) { row.push("yes") }
     rows.push(row)
   }
 
-  run_heading(
-    solved,
-    "{bound.riders.with_commas()} of {all_riders(solved).with_noun("rider", "riders")}",
-  ) + unicode.format_table(rows, [:right, :left, :right, :left, :right])
+  unicode.format_table(rows, [:right, :left, :right, :left, :right])
 }
 
-fn run_heading(solved: Solved, summary: Str) -> Text {
-  "\nRun {replace_control_chars(solved.run.id.label())}: {summary}\n"
+fn run_heading(run: Run, summary: Str) -> Text {
+  "\nRun {replace_control_chars(run.id.label())}: {summary}\n"
 }
