@@ -847,6 +847,70 @@ test "the answers, their warning and the runs set aside are the model's" (
   })
 }
 
+type ShortDay = List<[(Stop, Few, Few); 3]> where 1 <= it.size <= 3
+type Slack = Int where 0 <= it <= 5
+
+test "with doubt, the answers and the budgets are the model's" (
+  day: ShortDay,
+  from: Stops,
+  to: Stops,
+  both_ways: Bool,
+  max_repair: Slack,
+  doubt: Slack,
+  is_share: Bool,
+) with scenarios {
+  // This run is always kept. The last is always set aside, and makes every stop known.
+  var sheet = "run,sequence,stop,on,off\nempty,0,depot,0,0\n"
+  var smallest = 0, largest = 0, budgets = if is_share { 0 } else { doubt }, kept = 1
+  for number, counted in day {
+    visits = model.visits_of(counted)
+    for at, visit in visits {
+      sheet.add("r{number},{at},{visit.stop},{visit.on},{visit.off}\n")
+    }
+
+    size = visits.sum(visit => visit.on + visit.off)
+    needed = size - model.first_come_first_kept(visits).sum(visit => visit.on + visit.off)
+    if needed > max_repair { continue }
+
+    budget = max(if is_share { size * doubt / 10 } else { doubt }, needed)
+    stories =
+      model.balanced_within(visits, budget).flat_map(((balanced, _)) => model.every_story(balanced))
+    answers = stories.map(story => story.count(rider => {
+      (start, end) = (counted[rider.from].0, counted[rider.to].0)
+      (from.has(start) and to.has(end)) or (both_ways and from.has(end) and to.has(start))
+    }))
+
+    smallest += answers.min() else panic("a budget is enough to balance its run")
+    largest += answers.max() else panic("a budget is enough to balance its run")
+    budgets += budget
+    kept += 1
+  }
+
+  for stop in Stop.all { sheet.add("last,{Int(stop)},{stop.name},2,0\n") }
+
+  ends = from.map(stop => "--from {stop.name}") + to.map(stop => "--to {stop.name}")
+  direction = if both_ways { " --both-ways" } else { "" }
+  command = "- {ends.join(" ")} --max-repair {max_repair}{direction}"
+  limit = if is_share { "{doubt * 10}%" } else { "{doubt}" }
+  changes = budgets.with_noun("change", "changes")
+  with_tool(() => {
+    // This has the two answers, and then the riders in all.
+    usual = run_command(command, input: sheet).stdout
+      .split_text("\n\n")
+      .list()[1..3]
+      .flat_map(text => text.words().filter_map(word => word.to_int()))
+    outcome = run_command("{command} --doubt {limit}", input: sheet)
+    expect outcome.exit_code == 0 and not outcome.stdout.contains("Repairs")
+    expect outcome.stdout.contains("""
+      Smallest possible: {smallest}
+      Largest possible:  {largest}
+
+      That allows for up to {changes} on {kept.with_noun("run", "runs")}.
+      Without doubt, it's {usual[0]} to {usual[1]}, out of {usual[2].with_noun("rider", "riders")}.
+      """)
+  })
+}
+
 type Departure = early | late
 type Weekday = mon | tue | wed
 type Doors = List<(Few, Few)> where 1 <= it.size <= 3

@@ -77,17 +77,35 @@ def report_on(rows, command):
     return subprocess.check_output(command, input=sheet, text=True)
 
 
+def check_table(table, stops, counts, pairs, asked, aboard):
+    recounted = Counter()
+    for start, origin, end, destination, riders, *mark in table:
+        start, end, riders = int(start) - 1, int(end) - 1, int(riders)
+        assert (origin, destination) == (stops[start], stops[end]), (start, end)
+        assert start < end and origin != destination and riders > 0, (start, end)
+        assert bool(mark) == ((origin, destination) in pairs), (start, end)
+        recounted[start, "on"] += riders
+        recounted[end, "off"] += riders
+    assert recounted == +counts, (recounted, counts)
+    assert asked == sum(int(row[4]) for row in table if row[5:]), asked
+    assert aboard == total(recounted, "on"), aboard
+
+
+def sheet_rows(stops_of, counts):
+    return [
+        f"{name},{stop},{counts[name][at, 'on']},{counts[name][at, 'off']}\n"
+        for name, stops in stops_of.items()
+        for at, stop in enumerate(stops)
+    ]
+
+
 def audit(routes, ends, trips, party, slips, allowance, naming=name_stops, both_ways=False):
     """Gives each run up to `slips` miscounts, and returns how many runs were set aside."""
     miscounts = {f"r{n}": rng.randint(0, slips) for n in range(len(routes))}
     stops_of = dict(zip(miscounts, routes))
     counts = {name: simulate(stops_of[name], trips, party, miscounts[name]) for name in stops_of}
     allowed = {name: most_changes(allowance, counts[name]) for name in counts}
-    rows = [
-        f"{name},{stop},{counts[name][at, 'on']},{counts[name][at, 'off']}\n"
-        for name, stops in stops_of.items()
-        for at, stop in enumerate(stops)
-    ]
+    rows = sheet_rows(stops_of, counts)
     origins, destinations = ends
     pairs = {(origin, destination) for origin in origins for destination in destinations}
     command = [os.environ["PROGRAM"], "-", "--max-repair", allowance] + naming(*ends)
@@ -133,19 +151,72 @@ def audit(routes, ends, trips, party, slips, allowance, naming=name_stops, both_
         assert [answer] == numbers(section.splitlines()[0])
         assert answer == sum(asked for _, [asked, _], _ in tables)
         for name, [asked, aboard], table in tables:
-            recounted = Counter()
-            for start, origin, end, destination, riders, *mark in table:
-                start, end, riders = int(start) - 1, int(end) - 1, int(riders)
-                assert (origin, destination) == (stops_of[name][start], stops_of[name][end]), name
-                assert start < end and origin != destination and riders > 0, name
-                assert bool(mark) == ((origin, destination) in pairs), name
-                recounted[start, "on"] += riders
-                recounted[end, "off"] += riders
-            assert recounted == +counts[name], name
-            assert asked == sum(int(row[4]) for row in table if row[5:]), name
-            assert aboard == total(recounted, "on"), name
+            check_table(table, stops_of[name], counts[name], pairs, asked, aboard)
 
     return len(routes) - len(counts)
+
+
+def miscount(stops, trips, party, pairs):
+    """Returns counts with 2% missed and 2% doubled, how wrong they are, and the riders asked about."""
+    actual, counts, asked = Counter(), Counter(), 0
+    for _ in range(trips):
+        start, end = sorted(rng.sample(range(len(stops)), 2))
+        riders = rng.randint(1, party)
+        if stops[start] != stops[end]:
+            asked += riders * ((stops[start], stops[end]) in pairs)
+            for door in [(start, "on"), (end, "off")]:
+                actual[door] += riders
+                counts[door] += riders * rng.choices([0, 1, 2], [2, 96, 2])[0]
+    return counts, sum(abs(actual[door] - counts[door]) for door in actual), asked
+
+
+def audit_doubt(routes, ends, trips, party, limits):
+    """Each limit must give every run more than the last. Returns how many took in the truth."""
+    pairs = {(origin, destination) for origin in ends[0] for destination in ends[1]}
+    stops_of = {f"r{n}": stops for n, stops in enumerate(routes)}
+    counts, wrong_by, truth = {}, {}, {}
+    for name, stops in stops_of.items():
+        counts[name], wrong_by[name], truth[name] = miscount(stops, trips, party, pairs)
+    rows = sheet_rows(stops_of, counts)
+    command = [os.environ["PROGRAM"], "-"] + name_stops(*ends)
+
+    summary, repairs, *_ = report_on(rows, command).split("\n== ")
+    needed = Counter({name: changes for name, [changes], _ in blocks(repairs)})
+    usual = numbers(summary.split("\n\n", 1)[1])[:3]
+    narrower, covering = usual[:2], 0
+    for limit in limits:
+        budgets = {name: max(most_changes(limit, counts[name]), needed[name]) for name in counts}
+        summary, *sections = report_on(rows, command + ["--doubt", limit]).split("\n== ")
+        smallest, largest, *basis = numbers(summary.split("\n\n", 1)[1])
+        assert basis == [sum(budgets.values()), len(routes)] + usual, summary
+        assert smallest <= narrower[0] and narrower[1] <= largest, summary
+        narrower = [smallest, largest]
+        if all(wrong_by[name] <= budgets[name] for name in counts):
+            assert smallest <= sum(truth.values()) <= largest, summary
+            covering += 1
+
+        assert len(sections) == 2
+        for answer, section in zip(narrower, sections):
+            tables = list(blocks(section))
+            assert [name for name, _, _ in tables] == list(counts)
+            assert [answer] == numbers(section.splitlines()[0])
+            for name, [*riders, used, budget], lines in tables:
+                asked, aboard = riders or [0, 0]
+                changes = [row for row in lines if row[2:3] in (["on"], ["off"])]
+                table = lines[len(changes) + 2 :] if changes else lines
+                changed = counts[name].copy()
+                for number, stop, kind, before, after in changes:
+                    at = int(number) - 1
+                    assert stop == stops_of[name][at] and changed[at, kind] == int(before), name
+                    assert 0 <= int(after) <= 1_000_000_000 and after != before, name
+                    changed[at, kind] = int(after)
+                assert used == sum(abs(int(row[3]) - int(row[4])) for row in changes), name
+                assert needed[name] <= used <= budget == budgets[name], name
+                check_table(table, stops_of[name], changed, pairs, asked, aboard)
+                answer -= asked
+            assert answer == 0
+
+    return covering
 
 
 def line(size):
@@ -178,3 +249,13 @@ for allowance in ["4", "1%", "1.25%"]:
                 naming=naming,
                 both_ways=both_ways,
             )
+
+# A day with doubt, from none to the most, for a split and for stops all along the route.
+for ends in [(line(60)[:30], line(60)[30:]), every_third(line(60))]:
+    limits = ["0", "4", "4%", "15%", "100%", "1000000000"]
+    assert audit_doubt(busy * 67, ends, trips=100, party=1, limits=limits) == 3
+
+# Huge counts, whose budgets don't fit in 32 bits, on that day and on a very long run.
+for routes, trips in [(busy * 67, 300), ([long], 5000)]:
+    ends = every_third(routes[0])
+    assert audit_doubt(routes, ends, trips, party=30_000_000, limits=["0", "15%", "100%"]) == 2
