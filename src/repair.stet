@@ -9,7 +9,7 @@ import ./trips { Trip, can_ride, explains, has_same_stops, is_balanced, is_ride 
 // `changes` is the number of riders added to or taken from the counts, all told.
 pub data Repair { visits: List<Visit>, changes: Int }
 
-spec fn changes_at(a: [Visit], b: [Visit], at: Int) -> Int {
+pub spec fn changes_at(a: [Visit], b: [Visit], at: Int) -> Int {
   if not 0 <= at < min(a.size, b.size) { return 0 }
   (a[at].on - b[at].on).abs() + (a[at].off - b[at].off).abs()
 }

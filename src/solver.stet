@@ -135,6 +135,49 @@ pub fn tie_prices(counted: [Visit], repaired: [Visit], kept: [Trip]) -> List<Pri
   })
 }
 
+// Prices for the counts, and for each change to them. They're all in halves of a cost, since a step
+// from one balanced run to another makes two changes.
+pub data BudgetPrices { counts: List<Price>, change: Int }
+
+// Returns the prices that aims.stet asks for. Here a move may also raise or lower a count, by way
+// of the two nodes that `cheapest_within` adds. `unused` is what's left of the budget.
+pub fn budget_prices(
+  counted: [Visit],
+  changed: [Visit],
+  cheapest: [Trip],
+  unused: Int,
+  change_cost: i32,
+  cost: fn(Size, Size) -> i32,
+) -> BudgetPrices {
+  size = counted.size
+  (spare, excess) = (2 * size, 2 * size + 1)
+  var moves = Moves.between_rides(counted, cheapest, cost)
+  for at, visit in changed {
+    if visit.on < max_count { moves.add(spare, at, change_cost) }
+    if visit.on > counted[at].on { moves.add(at, spare, -change_cost) }
+    if visit.on > 0 { moves.add(at, excess, change_cost) }
+    if visit.on < counted[at].on { moves.add(excess, at, -change_cost) }
+
+    if visit.off < max_count { moves.add(size + at, excess, change_cost) }
+    if visit.off > counted[at].off { moves.add(excess, size + at, -change_cost) }
+    if visit.off > 0 { moves.add(spare, size + at, change_cost) }
+    if visit.off < counted[at].off { moves.add(size + at, spare, -change_cost) }
+  }
+
+  moves.add(spare, excess, 0)
+  if unused >= 2 { moves.add(excess, spare, 0) }
+
+  distances = moves.distances(excess + 1)
+  outside = distances[spare] + distances[excess]
+  BudgetPrices {
+    counts: List.filled_by(size, at => Price {
+      on: outside - 2 * distances[at],
+      off: 2 * distances[size + at] - outside,
+    }),
+    change: 2 * change_cost + distances[spare] - distances[excess],
+  }
+}
+
 // The ways to change a table by one rider, as edges, with what each would cost.
 type Moves { edges: List<(Int, Int)> = [], costs: List<i32> = [] }
 
