@@ -1,10 +1,10 @@
 // Widens the answers to allow for miscounts. Each run has its own budget, so each is widened alone.
-import ./allowance { Allowance }
+import ./allowance { Allowance, is_most_permitted, permits }
 import ./bounds { Goal }
-import ./extremes { Extreme }
+import ./extremes { Extreme, is_extreme, wins_ties }
 import ./question { Question }
 import ./runs { Run }
-import ./study { Solved }
+import ./study { Solved, is_solved }
 
 // `budget` is the most changes by which the run's counts may be wrong.
 pub data Doubted { run: Run, budget: Int, smallest: Extreme, largest: Extreme }
@@ -20,7 +20,47 @@ pub fn riders(all: [Doubted], goal: Goal) -> Int {
   all.sum(each => each.extreme(goal).bound.riders)
 }
 
-pub fn widen(solved: Solved, question: Question, doubt: Allowance) -> Doubted {
+// The budget is what the doubt gives the run, or the changes that it needs if that's more.
+spec fn is_budget(solved: Solved, doubt: Allowance, budget: Int) -> Bool {
+  if permits(doubt, solved.run.visits, solved.repair.changes) {
+    is_most_permitted(doubt, solved.run.visits, budget)
+  } else {
+    budget == solved.repair.changes
+  }
+}
+
+// The usual repair is used if it reaches the bound, and otherwise the counts that win the ties.
+spec fn is_chosen(
+  solved: Solved,
+  budget: Int,
+  question: Question,
+  goal: Goal,
+  found: Extreme,
+) -> Bool {
+  if found.bound.riders == solved.bound(goal).riders {
+    found.repair == solved.repair and found.bound == solved.bound(goal)
+  } else {
+    wins_ties(solved.run.visits, budget, question, found)
+  }
+}
+
+pub spec fn is_exact(doubted: Doubted, question: Question) -> Bool {
+  is_extreme(doubted.run.visits, doubted.budget, question, :smallest, doubted.smallest)
+    and is_extreme(doubted.run.visits, doubted.budget, question, :largest, doubted.largest)
+}
+
+spec fn is_widened(solved: Solved, question: Question, doubt: Allowance, doubted: Doubted) -> Bool {
+  doubted.run == solved.run
+    and is_budget(solved, doubt, doubted.budget)
+    and is_exact(doubted, question)
+    and is_chosen(solved, doubted.budget, question, :smallest, doubted.smallest)
+    and is_chosen(solved, doubted.budget, question, :largest, doubted.largest)
+}
+
+fn widen(solved: Solved, question: Question, doubt: Allowance) -> Doubted {
+  proved require is_solved(solved, question)
+  claim is_widened(solved, question, doubt, result)
+
   budget = max(doubt.most_changes(solved.run.visits), solved.repair.changes)
   Doubted {
     run: solved.run,
@@ -32,7 +72,35 @@ pub fn widen(solved: Solved, question: Question, doubt: Allowance) -> Doubted {
 
 // Keeps the usual repair and its table, unless other counts go beyond them.
 fn widen_bound(solved: Solved, budget: Int, question: Question, goal: Goal) -> Extreme {
+  proved require is_solved(solved, question), budget >= solved.repair.changes
+  claim is_extreme(solved.run.visits, budget, question, goal, result)
+  claim is_chosen(solved, budget, question, goal, result)
+
   found = extremes.extreme(solved.run.visits, budget, question, goal)
   if found.bound.riders != solved.bound(goal).riders { return found }
   Extreme { repair: solved.repair, bound: solved.bound(goal) }
+}
+
+pub spec fn widens_each(
+  solved: [Solved],
+  question: Question,
+  doubt: Allowance,
+  all: [Doubted],
+) -> Bool {
+  all.size == solved.size
+    and every at in 0..all.size { is_widened(solved[at], question, doubt, all[at]) }
+}
+
+pub fn widen_each(kept: [Solved], question: Question, doubt: Allowance) -> List<Doubted> {
+  proved require every solved in kept { is_solved(solved, question) }
+  claim widens_each(kept, question, doubt, result)
+
+  var all = List<Doubted>()
+  for at, solved in kept {
+    invariant widens_each(kept[..at], question, doubt, all)
+
+    all.push(widen(solved, question, doubt))
+  }
+
+  all
 }

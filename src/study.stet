@@ -1,7 +1,8 @@
 // Answers a question over all the runs. No rider is on two runs, so each is solved alone.
 import ./allowance { Allowance, is_most_permitted, permits }
 import ./bounds { Bound, Goal, is_bound }
-import ./doubts { Doubted }
+import ./doubt_totals { is_doubted_range }
+import ./doubts { Doubted, widens_each }
 import ./question { Question }
 import ./repair { Repair, is_smallest_change, needs_exactly }
 import ./runs { Run }
@@ -102,6 +103,17 @@ pub fn study(
   // This is the allowance when none is given.
   claim if allowance == :share(100) { result.set_aside.is_empty() }
 
+  // Doubt widens each run that's kept, and only if it was asked for.
+  claim (result.doubted is none) == (doubt is none)
+  claim if doubt is some(limit) and result.doubted is some(doubted) {
+    widens_each(result.solved, question, limit, doubted)
+      and is_doubted_range(doubted, question, result.answer(:smallest), result.answer(:largest))
+  }
+
+  // The range always includes the range without doubt.
+  claim result.answer(:smallest) <= result.riders(:smallest)
+  claim result.answer(:largest) >= result.riders(:largest)
+
   var findings = Findings { solved: [], set_aside: [] }
   for at, run in all {
     invariant findings.solved.map(solved => solved.run)
@@ -123,7 +135,10 @@ pub fn study(
   }
 
   if doubt is some(limit) {
-    findings.doubted = findings.solved.map(solved => doubts.widen(solved, question, limit))
+    doubted = doubts.widen_each(findings.solved, question, limit)
+    proof doubt_totals.extremes_add_up(doubted, question)
+    proof doubt_totals.includes_usual_range(findings.solved, question, limit, doubted)
+    findings.doubted = doubted
   }
 
   proof totals.bounds_add_up(findings, question)
