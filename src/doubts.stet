@@ -95,12 +95,5 @@ pub fn widen_each(kept: [Solved], question: Question, doubt: Allowance) -> List<
   proved require every solved in kept { is_solved(solved, question) }
   claim widens_each(kept, question, doubt, result)
 
-  var all = List<Doubted>()
-  for at, solved in kept {
-    invariant widens_each(kept[..at], question, doubt, all)
-
-    all.push(widen(solved, question, doubt))
-  }
-
-  all
+  kept.map(solved => widen(solved, question, doubt))
 }

@@ -56,7 +56,7 @@ type Parties = List<(Size, Size, Party)> where it.size <= 20
 type Party = Int where 0 <= it <= 50_000_000
 type Route = List<Stop> where 1 <= it.size <= 20
 
-test "the truth is in the range if its counts are within the budget, and more doubt only widens it" (
+test "a truth that's within the budget is in the range, and more doubt only widens it" (
   stops: Route,
   parties: Parties,
   slips: Slips,

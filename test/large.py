@@ -157,7 +157,7 @@ def audit(routes, ends, trips, party, slips, allowance, naming=name_stops, both_
 
 
 def miscount(stops, trips, party, pairs):
-    """Returns counts with 2% missed and 2% doubled, how wrong they are, and the riders asked about."""
+    """Returns counts with 2% missed and 2% doubled, how wrong they are, and the true answer."""
     actual, counts, asked = Counter(), Counter(), 0
     for _ in range(trips):
         start, end = sorted(rng.sample(range(len(stops)), 2))
