@@ -31,6 +31,8 @@ pub fn Solved.bound(self, goal: Goal) -> read Bound {
 pub fn Findings.riders(self, goal: Goal) -> Int { @solved.sum(each => each.bound(goal).riders) }
 
 pub fn Findings.answer(self, goal: Goal) -> Int {
+  claim if @doubted is none { result == @riders(goal) }
+
   if @doubted is some(all) { doubts.riders(all, goal) } else { @riders(goal) }
 }
 
