@@ -24,10 +24,10 @@ None.
 8. No trip goes from a sequence number to the same or a lower one.
 9. A sheet with no `date` or `sequence` column and no doubled row gets the same repairs, answers and
    tables as it did before those were checked.
-10. With `--doubt`, a run's budget is what the limit gives it, or the changes that it needs if that's
-    more. `--max-repair` doesn't cap it, and it never moves between runs. The answers are the exact
-    smallest and largest over all balanced counts within each kept run's budget. A count may go up
-    or down, from 0 to 1,000,000,000, and no stop is added.
+10. With `--doubt`, a run's budget is what the limit gives it, or the changes that it needs if
+    that's more. `--max-repair` doesn't cap it, and it never moves between runs. The answers are the
+    exact smallest and largest over all balanced counts within each kept run's budget. A count may
+    go up or down, from 0 to 1,000,000,000, and no stop is added.
 11. So if each kept run's true counts are within its budget, the true ridership on those runs is
     between the two answers. More doubt never narrows the range, and it always includes the range
     without doubt.

@@ -52,6 +52,7 @@ who crosses a proposed split in either direction, name the two sides as groups:
 | `--both-ways` | Count the opposite trips too. |
 | `--groups FILE` | A CSV file with the columns `group` and `stop`. |
 | `--max-repair LIMIT` | Set aside any run that needs more changes than this: a number such as `4`, or a share of the run's ons and offs together, such as `5%`. Without it, every run is kept. |
+| `--doubt LIMIT` | Allow for each run's counts being wrong by this many changes: a number up to 1,000,000,000, or a share, as for `--max-repair`. |
 
 The counts may also have either or both of these columns:
 
@@ -62,9 +63,9 @@ The counts may also have either or both of these columns:
   the stop and both counts of the one above it in its run is refused, unless both counts are 0.
 
 A change is one rider in one count. Where repairs tie, it lowers counts, and keeps those at earlier
-stops. **The answers hold for the repaired counts,** so keep `--max-repair` tight if they're close.
-Under the answers, the report warns if they rest on a repair, and names any of the question's stops
-that are only on set-aside runs.
+stops. **Without `--doubt`, the answers hold only for the repaired counts,** and the report warns if
+they rest on a repair. Under the answers, it also names any of the question's stops that are only on
+set-aside runs.
 
 Nobody rides round a loop to the stop where they boarded, so such riders are repaired away. To allow
 the trip, give the second visit its own name.
@@ -72,6 +73,56 @@ the trip, give the second visit its own name.
 It exits with 0 for an answer, 1 if every run was set aside, 2 for a mistake in the input or the
 options, and 3 if output was lost. 6,000 runs of 60 stops take about ten seconds. One
 very long run is slower: 1,000 visits take about a second, and 4,000 over 20 seconds and 500 MB.
+`--doubt` takes up to about twice the time and memory, however large its limit is.
+
+## Allowing for miscounts
+
+The counts alone fix how many riders cross a split, so that question gets one exact number, even if
+the counters missed people. For a range, say how wrong each run's counts may be:
+
+    tmp/trips example/counts.csv --groups example/groups.csv --from west --to east --both-ways \
+      --max-repair 2 --doubt 2
+
+The report then has these answers, and after the set-aside runs, tables like this one:
+
+    Smallest possible: 13
+    Largest possible:  18
+
+    That allows for up to 6 changes on 3 runs.
+    Without doubt, it's 16 to 16, out of 20 riders.
+
+    Run 0730: 4 of 6 riders, using 1 of 2 changes
+    #  Stop  Count  Counted  Repaired
+    1  Elm   on           4         3
+
+    #  From  #  To    Riders  Asked
+    1  Elm   2  Oak        1
+    1  Elm   3  Mill       2  yes
+    2  Oak   4  Park       2  yes
+    3  Mill  4  Park       1
+
+Each run has its own *budget*: what `--doubt` gives it, or the changes that it needs to balance if
+that's more. The answers are the exact smallest and largest over all balanced counts within those
+budgets. Any count may be raised or lowered, even on a run that balances, so each table is printed
+under its own changes. `--max-repair` still sets runs aside, and doesn't cap a budget.
+
+**If each kept run's true counts are within its budget, the true ridership on those runs is between
+the two answers.** To choose a limit:
+
+- Count some runs by hand, and add up how far each on and each off is from the counter's. A rider
+  who was missed at both doors is two changes. Choose a limit that covers the worst run.
+- If you only know the counters' error rate, go well above it, since many runs are worse than the
+  average. With 2% missed and 2% counted twice, on simulated runs of 50 riders, `4%` covered about 7
+  runs in 10, and `8%` covered 99 in 100.
+- A share suits runs of different sizes. But it's a share of what was counted, rounded down, so a
+  quiet run or a dead counter gets little or nothing. Use a number for those.
+- `--doubt 0` takes in every smallest repair, and no more. More doubt never narrows the range, so
+  try a few limits, and see whether your conclusion holds.
+
+**Miscounts that cancel can put a run beyond its budget unseen.** If three ons and three offs are
+missed, the run may still balance, though it's six changes from the truth. So the changes that a run
+needs are only the least that it's wrong by, and nothing in the report shows that a limit is too
+low.
 
 ## Mistakes that it can't see
 
@@ -99,11 +150,25 @@ with no report if a check fails. It's proved that, for results that pass:
   boardings, or more alightings.
 - A run's two bounds are what their tables add up to, and no table for its repaired counts goes
   below the smallest or above the largest.
-- The same holds for the two answers over all runs, whichever table is chosen for each. They take
-  in every run that's within `--max-repair`, once, and no other.
+- The same holds for the two answers without doubt over all runs, whichever table is chosen for
+  each. They take in every run that's within `--max-repair`, once, and no other.
 - Every other run is set aside. Its "Changes needed" are enough to balance it and no fewer are, and
   its "Allowed" is the most that the limit permits. A run that balances is never set aside, and nor
   is any run at 100%.
+
+With `--doubt`, the points on repairs and bounds above are about the answers without doubt. It's
+also proved that, for results that pass:
+
+- The same runs are kept, and each one's budget is the most that the limit permits, or the changes
+  that it needs if that's more.
+- Each table has whole riders on possible rides, and matches its own changed counts exactly. Those
+  are at the same stops, from 0 to 1,000,000,000, and within the run's budget.
+- Each answer is what its tables add up to. Whatever the true counts and trips were, if each kept
+  run's are within its budget, the true ridership on those runs is between the two answers.
+- The range includes the range without doubt. A limit that gives each run at least as much never
+  gives a narrower one.
+- A table has the usual repair if that reaches its bound. Otherwise no counts that reach it have
+  fewer changes, or as many changes and fewer riders in all.
 
 **Proved, with no check to pass.**
 
@@ -118,7 +183,7 @@ with no report if a check fails. It's proved that, for results that pass:
   in the answers calls at. Their order, and the line that lists them, are only tested.
 - A question is accepted exactly when each name is a stop or a group but not both, and each stop of
   a named group is on some run. It's then about just the stops that those names stand for.
-- The report is given the findings for those runs, that question and the limit in the options, and
+- The report is given the findings for those runs, that question and the limits in the options, and
   there's no report once a sheet or a name has been refused. The text of its "Smallest possible"
   and "Largest possible" lines has the two answers. The proofs stop there, before anything is
   printed.
@@ -127,12 +192,13 @@ with no report if a check fails. It's proved that, for results that pass:
 
 - That the solver always passes its checks. Repairs are compared with a search of every possibility
   on runs of up to 4 visits, and with a rider-by-rider model on up to 20. Bounds are compared with a
-  search on runs of 7.
+  search on runs of 7. With `--doubt`, bounds and ties are compared with a search on runs of up to
+  4, and bounds with a known truth on up to 20.
 - Reading the options and the files that they name, splitting a file into rows and cells, skipping
   only the empty rows, and accepting every good sheet. Generated sheets have to read back as they
   were written.
 - Refusing names that look alike, such as "Oak" and "oak", and stray quotes that would hide rows.
 - The rest of the report, printing it, the messages and the exit codes. On small runs, the printed
-  answers, the warning about other repairs and the set-aside rows are compared with a model's.
-  test/large.py audits the printed tables of large ones, with and without `--both-ways`, `--groups`
-  and a percentage.
+  answers, the warning about other repairs, the total budget and the set-aside rows are compared
+  with a model's. test/large.py audits the printed tables of large ones, with and without
+  `--both-ways`, `--groups`, `--doubt` and a percentage.
