@@ -2,7 +2,11 @@
 
 ## Open questions about the spec
 
-None.
+- **Where should `--csv` put what rules 4 and 5 say I'm told?** Its standard output may have only
+  the header and the rows, but a set-aside run has to be reported, and an answer that rests on a
+  repair has to say so. For now those go to standard error, in the report's words.
+- **Should `--csv` guard a name such as `=1+1` or `0700` from the spreadsheet,** which may run it as
+  a formula or drop its 0? The ticket lists the only changes to a name, so for now it doesn't.
 
 ## Rules that must always hold
 
@@ -34,6 +38,11 @@ None.
 12. With `--doubt`, each table matches exactly the counts as changed above it, within its run's
     budget. Those are rule 3's repair if that reaches the bound. Otherwise they have the fewest
     changes that reach it, and then the fewest riders in all.
+13. With `--csv`, the `smallest` and `largest` columns add up to the two answers that the report
+    gives for the same counts and options.
+14. With `--csv`, each run in the answers has one row, in the sheet's order, with its own name, date
+    and numbers. They stay in their columns whatever the run is called. Standard output has only the
+    header and those rows, so what rules 4 and 5 tell me goes to standard error.
 
 ## Other rules that a user would notice
 
@@ -68,3 +77,10 @@ None.
   without doubt, in place of the "That's out of" and "Other repairs" lines. It has no Repairs
   section. If every run is set aside, `--doubt` makes no difference to it.
 - Tables leave out trips that nobody made. Other tables may give the same answer.
+- With `--csv`, `riders` is the run's boardings after rule 3's repair, with or without `--doubt`.
+- With `--csv`, standard error also names the question's stops that are only on set-aside runs. It's
+  empty if there's nothing to warn of, and it's written before the rows.
+- With `--csv`, if every run is set aside, standard output is the header alone, and the exit code
+  is 1.
+- With `--csv`, a name or a date is quoted only if it has a comma or a double quote. Its control
+  characters, including tabs and line breaks, become U+FFFD, and nothing else in it is changed.
