@@ -5,7 +5,7 @@ import unicode
 import ./bounds { Bound, Goal }
 import ./doubts { Doubted }
 import ./question { Question }
-import ./runs { Run, Visit }
+import ./runs { Run, Visit, boardings }
 import ./study { Findings, SetAside, Solved }
 
 pub fn write(question: Question, findings: Findings, print: fn([u8]) fails io.Error) {
@@ -105,8 +105,6 @@ fn set_aside(all: [SetAside]) -> Text {
   "\n== Set aside, and not in the answers: {all.size.with_noun("run", "runs")} ==\n\n"
     + unicode.format_table(rows, [:left, :right, :right])
 }
-
-fn boardings(visits: [Visit]) -> Int { visits.sum(visit => visit.on) }
 
 fn repairs(solved: Solved) -> Text {
   run_heading(solved.run, solved.repair.changes.with_noun("change", "changes"))

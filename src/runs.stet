@@ -18,3 +18,5 @@ pub fn RunId.label(self) -> Text {
 
 // One journey of one bus, with its visits in the order that it made them.
 pub data Run { id: RunId, visits: List<Visit> }
+
+pub fn boardings(visits: [Visit]) -> Int { visits.sum(visit => visit.on) }
