@@ -5,6 +5,7 @@ import ./allowance { Allowance, Doubt }
 import ./question { Groups }
 import ./report
 import ./sheets
+import ./spreadsheet
 import ./study
 
 // Works out how many riders must, and might, have traveled between stops, from door counts alone.
@@ -17,6 +18,7 @@ data Options {
   groups: cli.File?,  // a CSV file with the columns group and stop
   max_repair: Allowance = :share(100),  // set aside a run that needs more changes, as in 4 or 5%
   doubt: Doubt?,  // allow for this many miscounts in each run, as in 4 or 5%
+  csv: Bool,  // print a CSV row for each run, in place of the report
 }
 
 type Names = List<Text> where it.size > 0, "name at least one stop or group"
@@ -87,11 +89,22 @@ fn run(options: Options) {
   }
 
   findings = study.study(all, asked, options.max_repair, options.doubt)
-  io.with_stdout(print => report.write(asked, findings, print)) catch e {
+  if options.csv { print_warnings(report.warnings(asked, findings)) }
+  io.with_stdout(print => {
+    if options.csv {
+      print(spreadsheet.write(findings))
+    } else {
+      report.write(asked, findings, print)
+    }
+  }) catch e {
     fail Failure.write_failed("the output is incomplete: {e.text()}")
   }
 
   if findings.solved.is_empty() { fail Failure.all_set_aside }
+}
+
+fn print_warnings(text: Str) {
+  if not text.is_empty() { io.print_error(text.trim()) }
 }
 
 fn report_error(exit_code: u8, message: Str) -> u8 {

@@ -11,7 +11,7 @@ import ./study { Findings, SetAside, Solved }
 pub fn write(question: Question, findings: Findings, print: fn([u8]) fails io.Error) {
   print(heading(question))
   print(answers(question, findings))
-  if not findings.set_aside.is_empty() { print(set_aside(findings.set_aside)) }
+  print(set_aside(findings.set_aside))
   if findings.solved.is_empty() { return }
 
   if findings.doubted is some(all) {
@@ -33,6 +33,11 @@ pub fn write(question: Question, findings: Findings, print: fn([u8]) fails io.Er
     print(trips_heading(findings, goal))
     for solved in findings.solved { print(solved_table(question, solved, goal)) }
   }
+}
+
+// What the analyst has to be told even if she asks for CSV in place of the report.
+pub fn warnings(question: Question, findings: Findings) -> Text {
+  other_repairs(findings) + stops_left_out(question, findings) + set_aside(findings.set_aside)
 }
 
 fn heading(question: Question) -> Text {
@@ -57,20 +62,13 @@ fn answers(question: Question, findings: Findings) -> Text {
     return "\nThere's no answer, since every run was set aside.\n"
   }
 
-  var text = """
+  """
 
     Smallest possible: {findings.answer(:smallest).with_commas()}
     Largest possible:  {findings.answer(:largest).with_commas()}
 
-    {basis(findings)}
+    {basis(findings)}{other_repairs(findings)}{stops_left_out(question, findings)}
     """
-
-  left_out = findings.stops_left_out(question)
-  if not left_out.is_empty() {
-    text.add("Only on set-aside runs, so not in the answers: {stop_list(left_out)}\n")
-  }
-
-  text
 }
 
 // Says what the answers rest on.
@@ -87,16 +85,25 @@ fn basis(findings: Findings) -> Text {
   }
 
   repaired = findings.solved.count(solved => solved.repair.changes > 0)
-  warning = if repaired > 0 {
-    "Other repairs, just as small, may give other answers.\n"
-  } else {
-    ""
-  }
+  "That's out of {riders} on {runs}, {repaired} of them repaired.\n"
+}
 
-  "That's out of {riders} on {runs}, {repaired} of them repaired.\n{warning}"
+// With doubt, the answers already take in every smallest repair.
+fn other_repairs(findings: Findings) -> Text {
+  repaired = findings.solved.any(solved => solved.repair.changes > 0)
+  if not repaired or findings.doubted is not none { return "" }
+  "Other repairs, just as small, may give other answers.\n"
+}
+
+fn stops_left_out(question: Question, findings: Findings) -> Text {
+  left_out = findings.stops_left_out(question)
+  if findings.solved.is_empty() or left_out.is_empty() { return "" }
+  "Only on set-aside runs, so not in the answers: {stop_list(left_out)}\n"
 }
 
 fn set_aside(all: [SetAside]) -> Text {
+  if all.is_empty() { return "" }
+
   var rows: List<List<Text>> = [["Run", "Changes needed", "Allowed"]]
   for aside in all {
     rows.push([aside.run.id.label(), "{aside.needed}", "{aside.allowed}"])
