@@ -780,7 +780,7 @@ test "--doubt takes one number up to 1,000,000,000, or one share" with scenarios
   })
 }
 
-fn csv_of(rows: [Str]) -> Text {
+fn csv_of(rows: [Text]) -> Text {
   "run,date,riders,smallest,largest\n" + rows.map(row => "{row}\n").join("")
 }
 
@@ -992,6 +992,7 @@ test "the answers, their warning and the runs set aside are the model's" (
   var sheet = Stop.all.map(stop => "empty,{stop.name},0,0,{Int(stop)}\n").join("")
   var last_column = "note"  // It's only a sequence if a doubled row needs one.
   var smallest = 0, largest = 0, set_aside = List<Text>(), rests_on_repair = false
+  var csv_rows: List<Text> = ["empty,,0,0,0"]
   for number, counted in day {
     visits = model.visits_of(counted)
     for at, visit in visits {
@@ -1013,24 +1014,31 @@ test "the answers, their warning and the runs set aside are the model's" (
       (from.has(start) and to.has(end)) or (both_ways and from.has(end) and to.has(start))
     }))
 
-    smallest += answers.min() else panic("a repaired run has a story")
-    largest += answers.max() else panic("a repaired run has a story")
+    least = answers.min() else panic("a repaired run has a story")
+    most = answers.max() else panic("a repaired run has a story")
+    smallest += least
+    largest += most
+    csv_rows.push("r{number},,{repaired.sum(visit => visit.on)},{least},{most}")
   }
 
   members = from.map(stop => "here,{stop.name}\n") + to.map(stop => "there,{stop.name}\n")
   direction = if both_ways { " --both-ways" } else { "" }
   with_tool(() => {
     write_file("ends.csv", "group,stop\n" + members.join(""))
-    outcome = run_command(
-      "- --groups ends.csv --from here --to there --max-repair {percent}%{direction}",
-      input: "run,stop,on,off,{last_column}\n{sheet}",
-    )
-
+    command = "- --groups ends.csv --from here --to there --max-repair {percent}%{direction}"
+    input = "run,stop,on,off,{last_column}\n{sheet}"
+    outcome = run_command(command, input: input)
     expect outcome.exit_code == 0
     expect outcome.stdout.contains("Smallest possible: {smallest}\nLargest possible:  {largest}\n")
     expect outcome.stdout.contains("repaired.\nOther repairs, just as small") == rests_on_repair
     rows = outcome.stdout.lines().filter(line => line.starts_with("r"))
     expect rows.map(row => row.words().list().join(" ")) == set_aside
+
+    as_csv = run_command("{command} --csv", input: input)
+    expect as_csv.exit_code == 0 and as_csv.stdout == csv_of(csv_rows)
+    expect as_csv.stderr.contains("Other repairs, just as small") == rests_on_repair
+    expect as_csv.stderr.lines().filter(line => line.starts_with("r")) == rows
+    expect as_csv.stderr.is_empty() == (set_aside.is_empty() and not rests_on_repair)
   })
 }
 
@@ -1049,6 +1057,7 @@ test "with doubt, the answers and the budgets are the model's" (
   // This run is always kept. The last is always set aside, and makes every stop known.
   var sheet = "run,sequence,stop,on,off\nempty,0,depot,0,0\n"
   var smallest = 0, largest = 0, budgets = if is_share { 0 } else { doubt }, kept = 1
+  var csv_rows: List<Text> = ["empty,,0,0,0"]
   for number, counted in day {
     visits = model.visits_of(counted)
     for at, visit in visits {
@@ -1056,7 +1065,8 @@ test "with doubt, the answers and the budgets are the model's" (
     }
 
     size = visits.sum(visit => visit.on + visit.off)
-    needed = size - model.first_come_first_kept(visits).sum(visit => visit.on + visit.off)
+    repaired = model.first_come_first_kept(visits)
+    needed = size - repaired.sum(visit => visit.on + visit.off)
     if needed > max_repair { continue }
 
     budget = max(if is_share { size * doubt / 10 } else { doubt }, needed)
@@ -1067,8 +1077,11 @@ test "with doubt, the answers and the budgets are the model's" (
       (from.has(start) and to.has(end)) or (both_ways and from.has(end) and to.has(start))
     }))
 
-    smallest += answers.min() else panic("a budget is enough to balance its run")
-    largest += answers.max() else panic("a budget is enough to balance its run")
+    least = answers.min() else panic("a budget is enough to balance its run")
+    most = answers.max() else panic("a budget is enough to balance its run")
+    smallest += least
+    largest += most
+    csv_rows.push("r{number},,{repaired.sum(visit => visit.on)},{least},{most}")
     budgets += budget
     kept += 1
   }
@@ -1095,6 +1108,9 @@ test "with doubt, the answers and the budgets are the model's" (
       That allows for up to {changes} on {kept.with_noun("run", "runs")}.
       Without doubt, it's {usual[0]} to {usual[1]}, out of {usual[2].with_noun("rider", "riders")}.
       """)
+
+    as_csv = run_command("{command} --doubt {limit} --csv", input: sheet)
+    expect as_csv.exit_code == 0 and as_csv.stdout == csv_of(csv_rows)
   })
 }
 
