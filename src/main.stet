@@ -77,10 +77,26 @@ fn run(options: Options) {
     }
   }
 
+  // The rows are about those findings too, and never come without their warnings.
+  claim before spreadsheet.write(found) {
+    any study.study(_, posed, _, _) returned answer {
+      answer == found and any report.warnings(asked_about, warned_of) returned text {
+        identical(asked_about, posed) and warned_of == found and print_warnings(text) returned _
+      }
+    }
+  }
+
   // A mistake never turns into an answer.
   claim before report.write(_, _, _) {
     sheets.read_runs never failed and sheets.read_groups never failed and question.ask never failed
   }
+
+  claim before spreadsheet.write(_) {
+    sheets.read_runs never failed and sheets.read_groups never failed and question.ask never failed
+  }
+
+  // Nothing of the report gets among the rows.
+  claim if options.csv { report.write never called } else { spreadsheet.write never called }
 
   all = read_sheet(options.counts.path(), options.counts.text(), sheets.read_runs)
   groups = read_groups(options.groups)
