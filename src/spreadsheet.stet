@@ -85,9 +85,7 @@ fn line(row: Row) -> Text {
   claim if not starts_with_mark(row.run.name) and not starts_with_mark(row.run.date else "") {
     every rest: List<u8> { reads_as(result, cells_of(row), rest) }
   } by {
-    prove result == csv.format_row(cells_of(row), 5, ',') + "\n".bytes by {
-      unfold csv.format_row(cells_of(row), 5, ',') 6
-    }
+    prove result == csv.format_row(cells_of(row), 5, ',') + "\n".bytes
 
     prove every rest: List<u8> { reads_as(result, cells_of(row), rest) } by {
       csv.row_round_trip(cells_of(row), ',', "\n", rest, true)
@@ -122,10 +120,7 @@ proof fn replacing_doubles_quotes(text: [u8]) {
 
   if text.find_bytes("\"") is some(at) {
     replacing_doubles_quotes(text[at + 1..])
-    prove text == text[..at] + "\"".bytes + text[at + 1..]
     nothing_to_double(text[..at])
-  } else {
-    nothing_to_double(text)
   }
 }
 
