@@ -53,6 +53,7 @@ who crosses a proposed split in either direction, name the two sides as groups:
 | `--groups FILE` | A CSV file with the columns `group` and `stop`. |
 | `--max-repair LIMIT` | Set aside any run that needs more changes than this: a number such as `4`, or a share of the run's ons and offs together, such as `5%`. Without it, every run is kept. |
 | `--doubt LIMIT` | Allow for each run's counts being wrong by this many changes: a number up to 1,000,000,000, or a share, as for `--max-repair`. |
+| `--csv` | Print a CSV row for each run, in place of the report. |
 
 The counts may also have either or both of these columns:
 
@@ -74,6 +75,38 @@ It exits with 0 for an answer, 1 if every run was set aside, 2 for a mistake in 
 options, and 3 if output was lost. 6,000 runs of 60 stops take about ten seconds. One
 very long run is slower: 1,000 visits take about a second, and 4,000 over 20 seconds and 500 MB.
 `--doubt` takes up to about twice the time and memory, however large its limit is.
+
+## Each run's answers in a spreadsheet
+
+    tmp/trips example/counts.csv --from Elm --to Mill --max-repair 2 --csv > runs.csv
+
+runs.csv then has a row for each run in the answers, in the sheet's order, and nothing else:
+
+    run,date,riders,smallest,largest
+    0700,,8,1,3
+    0730,,6,0,2
+    0800,,6,0,0
+
+- `date` is empty if the counts have no dates.
+- `riders` is everyone who boarded the run, after its repair, as in the report's "out of" figure.
+- `smallest` and `largest` add up to the report's two answers. With `--doubt`, they allow for the
+  run's budget. `riders` doesn't, so `largest` may be above it.
+
+**A run that's set aside has no row,** so read what's printed on standard error. That lists those
+runs and any of the question's stops that are only on them, and has the warning about other repairs:
+
+    Other repairs, just as small, may give other answers.
+
+    == Set aside, and not in the answers: 1 run ==
+
+    Run   Changes needed  Allowed
+    0830              11        2
+
+If every run is set aside, there's just the header, and the exit code is 1.
+
+Names and dates are written as they are, apart from quoting and control characters. **Import those
+two columns as text,** or a spreadsheet may turn `0700` into 700, and run a name that starts with
+`=`, `+`, `-` or `@` as a formula.
 
 ## Allowing for miscounts
 
@@ -187,6 +220,12 @@ also proved that, for results that pass:
   there's no report once a sheet or a name has been refused. The text of its "Smallest possible"
   and "Largest possible" lines has the two answers. The proofs stop there, before anything is
   printed.
+- With `--csv`, the CSV is made from those same findings in place of the report, and never once a
+  sheet or a name has been refused. Its text is the header, and then a line for each run in the
+  answers, in order, with that run's own name, date, riders and bounds. The `smallest` and `largest`
+  columns add up to the two answers.
+- A CSV reader finds just those five cells in each line, with control characters replaced, whatever
+  the run is called. A name or a date that starts with a byte-order mark is only tested.
 
 **Only tested.**
 
@@ -202,3 +241,5 @@ also proved that, for results that pass:
   answers, the warning about other repairs, the total budget and the set-aside rows are compared
   with a model's. test/large.py audits the printed tables of large ones, with and without
   `--both-ways`, `--groups`, `--doubt` and a percentage.
+- What `--csv` puts on standard error, and printing its rows. On small runs, both are compared with
+  a model's, and test/large_csv.py holds them against the report on 6,000 runs.
