@@ -172,60 +172,62 @@ These aren't refused, and can give a wrong answer.
 
 ## What's proved, checked and tested
 
-**Checked on every run.** The solver isn't proved. Its results are checked, and the command stops
-with no report if a check fails. It's proved that, for results that pass:
+The proofs start once a sheet has been split into rows and its headings have been recognized, and
+they stop before anything is printed. So they're about the numbers and tables that the command works
+out. That it reads your files and options rightly, and prints what it found, is only tested.
 
-- Each trip table has whole riders and matches the repaired counts exactly, and in it nobody gets
-  off before boarding or at the stop where they boarded.
+**Checked every time.** The solver isn't proved. Its results are checked, and the command stops with
+no answer if a check fails. It's proved that, for results that pass:
+
+- Each trip table has whole riders and matches the repaired counts exactly. Nobody gets off before
+  boarding, or at the stop where they boarded.
 - The repaired counts balance, no repair has fewer changes, and a run that balances is left as it
   was.
-- A repair never raises a count. Up to any stop, no other repair that only lowers counts keeps more
-  boardings, or more alightings.
-- A run's two bounds are what their tables add up to, and no table for its repaired counts goes
-  below the smallest or above the largest.
-- The same holds for the two answers without doubt over all runs, whichever table is chosen for
-  each. They take in every run that's within `--max-repair`, once, and no other.
-- Every other run is set aside. Its "Changes needed" are enough to balance it and no fewer are, and
-  its "Allowed" is the most that the limit permits. A run that balances is never set aside, and nor
-  is any run at 100%.
+- A repair never raises a count, and it keeps the earliest riders. Up to any stop, no other repair
+  that only lowers counts keeps more boardings, or more alightings.
+- A run's smallest and largest numbers are what their tables add up to. No other table for the same
+  repaired counts goes outside them, though one for another repair may.
+- The same holds for the two answers over all runs. They take in every run that's within
+  `--max-repair`, once, and no other.
+- Every other run is set aside. Its "Changes needed" are the fewest that balance it, and its
+  "Allowed" is the most that the limit permits. A run that balances is never set aside, and nor is
+  any run at 100%.
 
-With `--doubt`, the points on repairs and bounds above are about the answers without doubt. It's
-also proved that, for results that pass:
+With `--doubt`, those points describe the answers without doubt. For the wider answers, it's proved
+that, for results that pass:
 
-- The same runs are kept, and each one's budget is the most that the limit permits, or the changes
-  that it needs if that's more.
-- Each table has whole riders on possible rides, and matches its own changed counts exactly. Those
-  are at the same stops, from 0 to 1,000,000,000, and within the run's budget.
-- Each answer is what its tables add up to. Whatever the true counts and trips were, if each kept
-  run's are within its budget, the true ridership on those runs is between the two answers.
+- The same runs are kept. Each one's budget is what the limit gives it, or the changes that it needs
+  if that's more.
+- Each table has whole riders, and matches its own changed counts exactly. Nobody gets off before
+  boarding, or at the stop where they boarded.
+- The changed counts are at the same stops, from 0 to 1,000,000,000, and within the run's budget.
+- Each answer is what its tables add up to. If each kept run's true counts are within its budget,
+  the true ridership on those runs is between the two answers.
 - The range includes the range without doubt. A limit that gives each run at least as much never
   gives a narrower one.
-- A table has the usual repair if that reaches its bound. Otherwise no counts that reach it have
-  fewer changes, or as many changes and fewer riders in all.
+- A table uses the usual repair if that gives the same number. Otherwise it uses the fewest changes
+  that do, and then the fewest riders in all.
 
 **Proved, with no check to pass.**
 
-- Each row that's read becomes one visit of the run with its name and date, in order, with the names
-  and counts from its own columns. A trip is within one run, so none joins two dates. A row that
-  brings back an earlier run is refused. A group has just the stops in its rows. This, and the next
-  point, start from the rows that the CSV reader hands over.
-- If the rows have sequence numbers, each is greater than every earlier one in its run, so a trip to
-  a later row goes to a higher number. If they don't, no row with riders has the same run, stop and
-  counts as the row above it.
-- The stops that are found to be only on set-aside runs are just those of the question that no run
-  in the answers calls at. Their order, and the line that lists them, are only tested.
+- Each row becomes one visit of the run with its name and date, in order, with the stop and counts
+  from its own columns. A row that brings back an earlier run is refused.
+- If a `date` column is recognized, no trip joins two dates.
+- If a `sequence` column is recognized, every trip goes to a higher number. If none is, a row with
+  riders is refused if it has the same run, stop and counts as the row above it.
+- A group has just the stops in its rows.
 - A question is accepted exactly when each name is a stop or a group but not both, and each stop of
   a named group is on some run. It's then about just the stops that those names stand for.
-- The report is given the findings for those runs, that question and the limits in the options, and
-  there's no report once a sheet or a name has been refused. The text of its "Smallest possible"
-  and "Largest possible" lines has the two answers. The proofs stop there, before anything is
-  printed.
-- With `--csv`, the CSV is made from those same findings in place of the report, and never once a
-  sheet or a name has been refused. Its text is the header, and then a line for each run in the
-  answers, in order, with that run's own name, date, riders and bounds. The `smallest` and `largest`
-  columns add up to the two answers.
-- A CSV reader finds just those five cells in each line, with control characters replaced, whatever
-  the run is called. A name or a date that starts with a byte-order mark is only tested.
+- The report or the CSV is worked out from your runs, your question and your limits. There's neither
+  once a sheet or a name has been refused.
+- The report's "Smallest possible" and "Largest possible" lines have the two answers.
+- The stops that are found to be only on set-aside runs are just those of your question that no kept
+  run calls at.
+- The CSV has the header, and then a line for each kept run, in order, with its own name, date,
+  riders, smallest and largest. Those last two columns add up to the two answers.
+- A CSV reader that splits only at commas finds those five cells in their columns, with control
+  characters replaced, whatever the run is called. If a name or a date starts with a byte-order
+  mark, what's in its line is only tested.
 
 **Only tested.**
 
@@ -236,7 +238,11 @@ also proved that, for results that pass:
 - Reading the options and the files that they name, splitting a file into rows and cells, skipping
   only the empty rows, and accepting every good sheet. Generated sheets have to read back as they
   were written.
-- Refusing names that look alike, such as "Oak" and "oak", and stray quotes that would hide rows.
+- Recognizing the headings. A `date` or `sequence` heading with an invisible character in it may be
+  missed, and that column is then ignored.
+- Refusing names that look alike, such as "Oak" and "oak". Some get through, such as "Oak / Main"
+  and "Oak/Main", and the answers and proofs take those as two stops.
+- Refusing stray quotes that would hide rows.
 - The rest of the report, printing it, the messages and the exit codes. On small runs, the printed
   answers, the warning about other repairs, the total budget and the set-aside rows are compared
   with a model's. test/large.py audits the printed tables of large ones, with and without
