@@ -2,11 +2,7 @@
 
 ## Open questions about the spec
 
-- **Where should `--csv` put what rules 4 and 5 say I'm told?** Its standard output may have only
-  the header and the rows, but a set-aside run has to be reported, and an answer that rests on a
-  repair has to say so. For now those go to standard error, in the report's words.
-- **Should `--csv` guard a name such as `=1+1` or `0700` from the spreadsheet,** which may run it as
-  a formula or drop its 0? The ticket lists the only changes to a name, so for now it doesn't.
+None.
 
 ## Rules that must always hold
 
