@@ -201,15 +201,41 @@ test "counts that can't be read are refused" with scenarios {
   })
 }
 
+// Twelve people go from Elm to one stop, which their two runs spell differently.
+fn expect_spellings_refused(first: Str, second: Str) {
+  input = "run,stop,on,off\n1,Elm,5,0\n1,{first},0,5\n2,Elm,7,0\n2,{second},0,7\n"
+  write_file("ends.csv", "group,stop\nend,{first}\n")
+  expect run_command("- --groups ends.csv --from Elm --to end", input: input) == refused(
+    "-: line 5: \"{second}\" looks like \"{first}\" on line 3, so make them the same or plainly "
+      + "different"
+  )
+}
+
 test "a stop that's spelled two ways is refused, and doesn't lose its riders" with scenarios {
   with_tool(() => {
-    other = each("oak st", "Oak\u{a0}St", "Oak  St")
-    input = "run,stop,on,off\n1,Elm,5,0\n1,Oak St,0,5\n2,Elm,7,0\n2,{other},0,7\n"
-    write_file("ends.csv", "group,stop\nend,Oak St\n")
-    expect run_command("- --groups ends.csv --from Elm --to end", input: input) == refused(
-      "-: line 5: \"{other}\" looks like \"Oak St\" on line 3, so make them the same or plainly "
-        + "different"
-    )
+    expect_spellings_refused("Oak St", each("oak st", "Oak\u{a0}St", "Oak  St"))
+  })
+}
+
+test "a missing space doesn't make another stop" with scenarios {
+  with_tool(() => expect_spellings_refused("Oak / Main", "Oak/Main"))
+}
+
+test "names keep their spelling, and a space between digits tells them apart" with scenarios {
+  with_tool(() => {
+    input = """
+      date,run,stop,on,off
+      1 11 2027,2 12,Elm,5,0
+      1 11 2027,2 12,Kadıköy,0,5
+      11 1 2027,21 2,Elm,7,0
+      11 1 2027,21 2,O´Hare,0,3
+      11 1 2027,21 2,Kadıköy,0,4
+      """
+
+    expect run_command("- --from Elm --to Kadıköy --csv", input: input)
+      == CommandResult { stdout: csv_of(["2 12,1 11 2027,5,5,5", "21 2,11 1 2027,7,4,4"]) }
+    expect run_command("- --from Elm --to KADIKÖY", input: input)
+      == refused("there's no stop or group called \"KADIKÖY\"")
   })
 }
 
