@@ -302,56 +302,113 @@ test "each group has just the stops in its own rows" (
   }
 }
 
-// Part of a name, in two spellings that a person takes for the same. No two pieces are alike.
-table Piece  | usual: Str | other: Str {
-  capital    | "o"        | "O"
-  wide       | "e"        | "\u{ff45}"
-  accent     | "é"        | "E\u{301}"
-  no_break   | "a b"      | "a\u{a0}b"
-  two_spaces | "c d"      | "c  d"
-  line_break | "f g"      | "f\ng"
-  no_space   | "fg"       | "f\u{ad}g"
-  zero_width | "h i"      | "h \u{200b} i"
-  direction  | "1"        | "\u{200e}1"
-  control    | "2"        | "2\u{1a}"
-  apostrophe | "'"        | "\u{2019}"
-  quote      | "\""       | "\u{201c}"
-  dash       | "-"        | "\u{2013}"
+// Part of a name, in each spelling that a person takes for the same. No two pieces are alike.
+table Piece  | spellings: Str {
+  o          | "o O"
+  e          | "e \u{ff45}"
+  e_acute    | "é E\u{301}"
+  u          | "u U"
+  u_umlaut   | "ü Ü u\u{308}"
+  umlaut     | "¨"
+  one        | "1 \u{ff11} ¹"
+  two        | "2"
+  arabic_two | "\u{662}"
+  half       | "½"
+  slash      | "/"
+  apostrophe | "' ’"
+  quote      | "\" “"
+  dash       | "- \u{2013}"
 }
 
-fn Piece.spelled(self, is_usual: Bool) -> Text {
-  if is_usual { @usual } else { @other }
+fn Piece.is_digit(self) -> Bool { self is :one | :two | :arabic_two }
+
+// What comes before a piece.
+table Gap     | spelling: Str | is_space: Bool {
+  nothing     | ""            | false
+  soft_hyphen | "\u{ad}"      | false
+  direction   | "\u{200e}"    | false
+  control     | "\u{1a}"      | false
+  space       | " "           | true
+  no_break    | "\u{a0}"      | true
+  two_spaces  | "  "          | true
+  line_break  | "\n"          | true
+  zero_width  | " \u{200b} "  | true
 }
 
-type Pieces = List<(Piece, Bool, Bool)> where 1 <= it.size <= 5
+data Written { gap: Gap, piece: Piece, choice: u8 }
 
-test "two names are refused just when they look alike and aren't the same" (
-  pieces: Pieces,
-  difference: (Piece, Piece),
-  is_different: Bool,
-) {
-  (ending, other_ending) = (difference.0, if is_different { difference.1 } else { difference.0 })
-  a = pieces.map(((piece, is_usual, _)) => piece.spelled(is_usual)).join("") + ending.usual
-  b = pieces.map(((piece, _, is_usual)) => piece.spelled(is_usual)).join("") + other_ending.usual
-  is_mistake = ending == other_ending and a != b
+// The ends keep its spaces from being trimmed.
+fn name_of(parts: [Written]) -> Text {
+  var name = "x"
+  for part in parts {
+    spellings = part.piece.spellings.words().list()
+    name.add("{part.gap.spelling}{spellings[Int(part.choice) % spellings.size]}")
+  }
 
-  // A group's stops are held against the counts instead, when a question names the group.
-  column = each("run", "stop", "group")
-  columns: List<Text> = ["run", "group", "stop", "on", "off"]
+  "{name}x"
+}
+
+// What a person reads: each piece, and whether a space parts it from a digit while it's one too.
+fn meaning_of(parts: [Written]) -> List<(Piece, Bool)> {
+  List.filled_by(parts.size, at => {
+    is_in_number = at > 0 and parts[at - 1].piece.is_digit() and parts[at].piece.is_digit()
+    (parts[at].piece, is_in_number and parts[at].gap.is_space)
+  })
+}
+
+// A group's stops are held against the counts instead, when a question names the group.
+fn expect_refused_if_alike(first: [Written], second: [Written], column: Str) {
+  (a, b) = (name_of(first), name_of(second))
+  columns: List<Text> = ["run", "date", "group", "stop", "on", "off"]
   var rows: List<List<Text>> = [columns]
   for name in [a, b] {
     rows.push(columns.map(heading => if heading == column { name } else { "0" }))
   }
 
   sheet = sheet_of(rows, :comma, 0)
-  problem = {
+  problem: Problem? = {
     if column == "group" { _ = read_groups(sheet) } else { _ = read_runs(sheet) }
-    ""
+    none
   } catch e {
-    e.message()
+    e.problem
   }
 
-  if is_mistake { expect problem.contains(" looks like ") } else { expect problem == "" }
+  if a != b and meaning_of(first) == meaning_of(second) {
+    expect problem == Problem.respelled(b, Spelling { name: a, line: 2 })
+  } else {
+    expect (a, b, problem) == (a, b, none)
+  }
+}
+
+type Respellings = List<(Written, Gap, u8)> where 1 <= it.size <= 5
+
+test "two names are refused just when they look alike and aren't the same" (
+  parts: Respellings,
+  other_ending: Piece?,
+) {
+  first = parts.map(((part, _, _)) => part)
+  var second = parts.map(((part, gap, choice)) => Written { gap, piece: part.piece, choice })
+  if other_ending is some(piece) { second[second.size - 1].piece = piece }
+  expect_refused_if_alike(first, second, each("run", "date", "stop", "group"))
+}
+
+fn every_spelling() -> List<Written> {
+  Piece.all.flat_map(piece => List.filled_by(piece.spellings.words().count(), choice => Written {
+    gap: :nothing,
+    piece,
+    choice: u8(choice),
+  }))
+}
+
+test "spacing matters just between two digits, where one space is like several" {
+  for before in every_spelling() {
+    for part in every_spelling() {
+      for gap in Gap.all {
+        spaced = Written { ..part, gap: :space }
+        expect_refused_if_alike([before, spaced], [before, Written { ..part, gap }], "stop")
+      }
+    }
+  }
 }
 
 type Place = Int where 0 <= it < 5
