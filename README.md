@@ -240,8 +240,8 @@ that, for results that pass:
   were written.
 - Recognizing the headings. A `date` or `sequence` heading with an invisible character in it may be
   missed, and that column is then ignored.
-- Refusing names that look alike, such as "Oak" and "oak". Some get through, such as "Oak / Main"
-  and "Oak/Main", and the answers and proofs take those as two stops.
+- Refusing names that look alike, such as "Oak" and "oak", and accepting those that don't. The
+  answers and proofs take any two names that are accepted as two things.
 - Refusing stray quotes that would hide rows.
 - The rest of the report, printing it, the messages and the exit codes. On small runs, the printed
   answers, the warning about other repairs, the total budget and the set-aside rows are compared

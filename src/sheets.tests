@@ -411,6 +411,11 @@ test "spacing matters just between two digits, where one space is like several" 
   }
 }
 
+test "a character is like the several that Unicode spells it with" {
+  (short, long) = each(("2 ½", "2 1\u{2044}2"), ("5\u{2033}", "5′′"), ("O´Hare", "O \u{301}Hare"))
+  expect refusal("{header}1,{short},0,0\n1,{long},0,0").contains(" looks like ")
+}
+
 type Place = Int where 0 <= it < 5
 data StrayQuotes { opening_row: Place, closing_row: Place, column: Place }
 type Strays = List<StrayQuotes> where 1 <= it.size <= 2

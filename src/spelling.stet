@@ -4,26 +4,69 @@ import unicode
 
 pub data Spelling { name: Text, line: Int }
 
-// The first spelling of each name in a column, by its look.
-pub type Spellings { first: Map<Text, Spelling> }
+// The names in a column, and the first of them to have each look.
+pub type Spellings { accepted: Set<Text>, first: Map<Text, Spelling> }
 
-pub fn Spellings.new() -> Spellings { Spellings { first: Map() } }
+pub fn Spellings.new() -> Spellings { Spellings { accepted: Set(), first: Map() } }
 
 // Returns the earlier spelling if there's one that looks like this and isn't the same.
 pub fn Spellings.add(edit self, name: Str, line: Int) -> Spelling? {
-  earlier = @first.get_or_insert(look_of(name), Spelling { name, line })
-  if earlier.name == name { none } else { earlier }
-}
+  if @accepted.has(name) { return none }
 
-// Leaves out what a person overlooks in a name: case, spacing, invisible characters, the style of a
-// quote or a dash, and how a letter is encoded.
-fn look_of(name: Str) -> Text {
-  var visible = ""
-  for c in name.chars {
-    if not is_invisible(c) { visible.push_char(as_typed(c)) }
+  // No one look will do. "2 ½" is like "2½", and also like itself with the fraction spelled out,
+  // where the space is between two digits and so has to stay.
+  visible = without_invisibles(name)
+  for look in [look_of(visible), look_of(simplified(visible))] {
+    earlier = @first.get_or_insert(look, Spelling { name, line })
+    if earlier.name != name { return earlier }
   }
 
-  unicode.words(unicode.name_key(unicode.nfkc(visible))).join(" ")
+  @accepted.add(name)
+  none
+}
+
+// Leaves out case, the width of a space, the style of a quote or a dash, and how a letter is
+// encoded.
+fn look_of(name: Str) -> Text {
+  var typed = ""
+  for c in name.chars { typed.push_char(as_typed(c)) }
+  unicode.words(unicode.name_key(unicode.nfkc(typed))).join(" ")
+}
+
+// Leaves out what else a person overlooks in a name.
+fn simplified(name: Str) -> Text { without_spacing(name) }
+
+// A space between two digits stays, since "2 12" isn't "21 2".
+fn without_spacing(name: Str) -> Text {
+  var joined = "", previous: Char? = none, has_gap = false
+  for c in name.chars {
+    if not c.is_space() {
+      if has_gap and previous is some(before) and is_digit(before) and is_digit(c) {
+        joined.push(' ')
+      }
+
+      joined.push_char(c)
+      previous = c
+    }
+
+    has_gap = c.is_space()
+  }
+
+  joined
+}
+
+// In any script or style, so ² is one, but ½ isn't.
+fn is_digit(c: Char) -> Bool {
+  unicode.nfkd("{c}").chars.all(part => unicode.is_digit(part))
+}
+
+fn without_invisibles(text: Str) -> Text {
+  var visible = ""
+  for c in text.chars {
+    if not is_invisible(c) { visible.push_char(c) }
+  }
+
+  visible
 }
 
 fn is_invisible(c: Char) -> Bool {
