@@ -221,6 +221,18 @@ test "a missing space doesn't make another stop" with scenarios {
   with_tool(() => expect_spellings_refused("Oak / Main", "Oak/Main"))
 }
 
+test "another style of quote doesn't make another stop or group" with scenarios {
+  with_tool(() => {
+    expect_spellings_refused("O'Hare", "O´Hare")
+
+    write_file("zoo.csv", "group,stop\n“Zoo”,Oak\n« ZOO »,Mill\n")
+    expect run_command("counts.csv --groups zoo.csv --from Elm --to “Zoo”") == refused(
+      "zoo.csv: line 3: \"« ZOO »\" looks like \"“Zoo”\" on line 2, so make them the same or "
+        + "plainly different"
+    )
+  })
+}
+
 test "names keep their spelling, and a space between digits tells them apart" with scenarios {
   with_tool(() => {
     input = """
