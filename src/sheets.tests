@@ -315,8 +315,8 @@ table Piece  | spellings: Str {
   arabic_two | "\u{662}"
   half       | "½"
   slash      | "/"
-  apostrophe | "' ’"
-  quote      | "\" “"
+  apostrophe | "' ‘ ’ ‚ ‛ ʼ ´ ` ′ ‹ › \u{ff07} \u{ff40} \u{1fef} \u{1ffd}"
+  quote      | "\" “ ” „ \u{201f} \u{2033} « » \u{ff02}"
   dash       | "- \u{2013}"
 }
 
@@ -409,6 +409,18 @@ test "spacing matters just between two digits, where one space is like several" 
       }
     }
   }
+}
+
+test "each spelling of a piece is like its others, and like no other piece" {
+  all = every_spelling()
+  for part in all {
+    for other in all { expect_refused_if_alike([part], [other], "stop") }
+  }
+}
+
+test "two apostrophes aren't a double quote, and a mark beside a letter isn't its accent" {
+  (a, b) = each(("5''", "5\u{2033}"), ("O‘’s", "O„s"), ("Cafe´", "Café"), ("u¨", "ü"))
+  expect refusal("{header}1,{a},0,0\n1,{b},0,0") == "accepted"
 }
 
 test "a character is like the several that Unicode spells it with" {
