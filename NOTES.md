@@ -64,6 +64,8 @@ None.
   invisible characters, the style of a quote or a dash, or how a letter is encoded.
 - All spacing in a name is overlooked, except between two digits, where one space is like several.
   A digit may be in any script or style, such as ٢ or ², but ½ isn't one.
+- All of ' ‘ ’ ‚ ‛ ʼ ´ ` ′ ‹ › count as one mark, and all of " “ ” „ ‟ ″ « » as another. Two
+  apostrophes aren't a double quote.
 - A question is refused if it names something unknown, something that's both a stop and a group, or
   a group with a stop that's on no run. A stop that's only on set-aside runs is still known, and
   has no riders in the answers. If there's an answer, it lists each such stop of the question once,

@@ -34,7 +34,14 @@ fn look_of(name: Str) -> Text {
 }
 
 // Leaves out what else a person overlooks in a name.
-fn simplified(name: Str) -> Text { without_spacing(name) }
+fn simplified(name: Str) -> Text { decomposed(without_spacing(name)) }
+
+// Takes each character apart, as é into e and its accent, once three more quotes are as typed. The
+// acute would otherwise become a space with an accent, and the double prime two single ones.
+fn decomposed(name: Str) -> Text {
+  marked = unicode.nfd(name).replace("´", "'").replace("\u{2033}", "\"")
+  unicode.nfkd(marked).replace("′", "'")
+}
 
 // A space between two digits stays, since "2 12" isn't "21 2".
 fn without_spacing(name: Str) -> Text {
@@ -73,10 +80,12 @@ fn is_invisible(c: Char) -> Bool {
   unicode.is_default_ignorable(c) or (unicode.category(c) is :control and not c.is_space())
 }
 
-// Undoes what a word processor does to quotes and dashes.
+// Undoes what a word processor or another keyboard does to quotes and dashes. The acute and the
+// primes are left to `decomposed`, so that a name's first look has them as Unicode spells them.
 table as_typed(c: Char) -> Char {
-  '\u{2018}' or '\u{2019}'              => '\''
-  '\u{201c}' or '\u{201d}'              => '"'
+  '\u{2018}'..='\u{201b}' or '\u{2bc}'  => '\''
+  '`' or '‹' or '›'                     => '\''
+  '\u{201c}'..='\u{201f}' or '«' or '»' => '"'
   '\u{2010}'..='\u{2015}' or '\u{2212}' => '-'
   else                                  => c
 }
