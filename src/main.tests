@@ -233,6 +233,18 @@ test "another style of quote doesn't make another stop or group" with scenarios 
   })
 }
 
+test "Turkish capitals don't make another stop or date" with scenarios {
+  with_tool(() => {
+    expect_spellings_refused("Kadıköy", "KADIKÖY")
+    expect_spellings_refused("Şişli", "ŞİŞLİ")
+
+    input = "date,run,stop,on,off\nSalı,1,Elm,5,0\nSALI,1,Mill,0,5\n"
+    expect run_command("- {elm_to_mill}", input: input) == refused(
+      "-: line 3: \"SALI\" looks like \"Salı\" on line 2, so make them the same or plainly different"
+    )
+  })
+}
+
 test "names keep their spelling, and a space between digits tells them apart" with scenarios {
   with_tool(() => {
     input = """
