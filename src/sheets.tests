@@ -307,6 +307,10 @@ table Piece  | spellings: Str {
   o          | "o O"
   e          | "e \u{ff45}"
   e_acute    | "é E\u{301}"
+  e_dot      | "ė E\u{307}"
+  i          | "i ı I İ i\u{307} I\u{307} \u{ff49} \u{1d6a4}"
+  i_hat      | "î Î ı\u{302} İ\u{302}"
+  i_below    | "ị Ị ı\u{323} İ\u{323}"
   u          | "u U"
   u_umlaut   | "ü Ü u\u{308}"
   umlaut     | "¨"
@@ -416,6 +420,20 @@ test "each spelling of a piece is like its others, and like no other piece" {
   for part in all {
     for other in all { expect_refused_if_alike([part], [other], "stop") }
   }
+}
+
+test "every letter is like its capital and its small form" {
+  for code in 0..0x2_0000 {
+    letter = Char.of(u32(code)) else continue
+    for other in [unicode.upper_char(letter), unicode.lower_char(letter)] {
+      if other == letter { continue }
+      expect refusal("{header}1,{letter},0,0\n1,{other},0,0").contains(" looks like ")
+    }
+  }
+}
+
+test "an accent that's left off makes another name" {
+  expect refusal("{header}1,École,0,0\n1,ECOLE,0,0\n1,Şişli,0,0\n1,SISLI,0,0") == "accepted"
 }
 
 test "two apostrophes aren't a double quote, and a mark beside a letter isn't its accent" {
