@@ -66,6 +66,7 @@ None.
   A digit may be in any script or style, such as ٢ or ², but ½ isn't one.
 - All of ' ‘ ’ ‚ ‛ ʼ ´ ` ′ ‹ › count as one mark, and all of " “ ” „ ‟ ″ « » as another. Two
   apostrophes aren't a double quote.
+- i, ı, I and İ count as one letter in a name. Any other accent makes another letter.
 - A question is refused if it names something unknown, something that's both a stop and a group, or
   a group with a stop that's on no run. A stop that's only on set-aside runs is still known, and
   has no riders in the answers. If there's an answer, it lists each such stop of the question once,

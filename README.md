@@ -163,6 +163,8 @@ These aren't refused, and can give a wrong answer.
 
 - **Other misspellings.** "Oak" beside "oak" is refused, but "Okk" or "Oak St" is another stop, and
   a question about Oak leaves out its riders. The same goes for runs and dates.
+- **An accent that's left off,** as in "ECOLE" for "École", is such a misspelling too. The one
+  exception is the dot on an i, since i, ı, I and İ count as one letter.
 - **A "Total" row** is taken as one more stop, or one more run.
 - **A run that's listed backward, with no `sequence` column,** is repaired like any miscount.
 - **Dates or sequences under other column names,** such as `day` or `stop_sequence`, are ignored.

@@ -34,7 +34,20 @@ fn look_of(name: Str) -> Text {
 }
 
 // Leaves out what else a person overlooks in a name.
-fn simplified(name: Str) -> Text { decomposed(without_spacing(name)) }
+fn simplified(name: Str) -> Text { with_one_i(decomposed(without_spacing(name))) }
+
+// Turkish pairs i with İ and ı with I, so an i's dot is left out. In a decomposed name, that may
+// come after the letter's other accents.
+fn with_one_i(name: Str) -> Text {
+  var plain = "", is_on_i = false
+  for c in name.chars {
+    if unicode.category(c) is not :nonspacing_mark { is_on_i = c is 'i' | 'ı' | 'I' }
+    if is_on_i and c == '\u{307}' { continue }
+    plain.push_char(if c == 'ı' { 'i' } else { c })
+  }
+
+  plain
+}
 
 // Takes each character apart, as é into e and its accent, once three more quotes are as typed. The
 // acute would otherwise become a space with an accent, and the double prime two single ones.
