@@ -291,6 +291,26 @@ test "two days of one run are two runs, and their miscounts don't cancel" with s
   })
 }
 
+test "an invisible character in a heading doesn't turn its column off" with scenarios {
+  with_tool(() => {
+    mark = each("\u{feff}\u{feff}", "\u{200b}")
+    dated = """
+      {mark}date,run,stop,on,off
+      Mon,1,Elm,5,0
+      Mon,1,Oak,0,0
+      Tue,1,Oak,0,0
+      Tue,1,Mill,0,5
+      """
+
+    expect run_command("- {elm_to_mill} --csv", input: dated)
+      == CommandResult { stdout: csv_of(["1,Mon,0,0,0", "1,Tue,0,0,0"]) }
+
+    backward = "run,{mark}sequence,stop,on,off\n1,2,Elm,5,0\n1,1,Mill,0,5\n"
+    expect run_command("- {elm_to_mill}", input: backward)
+      == refused("-: line 3: sequence is 1, but must be greater than the 2 above it in its run")
+  })
+}
+
 test "a name and a date that come back together are refused" with scenarios {
   with_tool(() => {
     input = """

@@ -108,6 +108,13 @@ test "an optional column can't come twice in the counts, and is ignored in the g
     == read_groups("group,stop\nwest,Elm\nwest,Oak")
 }
 
+test "a heading with an invisible character repeats the one without" {
+  expect read_runs("date,da\u{200b}te,{header}Mon,Tue,1,Elm,0,0") fails SheetError {
+    line: 1,
+    problem: :malformed(:duplicate_column),
+  }
+}
+
 test "ditto marks in a note don't hide the rows between them" {
   sheet = """
     run,stop,on,off,note
