@@ -292,6 +292,81 @@ test "no empty rows or other columns change what's read" (
   expect read_runs(sheet) == read_runs("{header}1,Elm,2,0\n1,Oak,0,2\n2,Oak,1,0\n")
 }
 
+table Invisible   | character: Char {
+  byte_order_mark | '\u{feff}'
+  zero_width      | '\u{200b}'
+  joiner          | '\u{2060}'
+  soft_hyphen     | '\u{ad}'
+  direction       | '\u{200e}'
+  selector        | '\u{fe0f}'
+  filler          | '\u{3164}'
+  null            | '\u{0}'
+  delete          | '\u{7f}'
+}
+
+type Invisibles = List<(Invisible, u16)> where 1 <= it.size <= 12
+
+// The heading of a column that's added to a sheet, which may be a second of its name.
+table Heading | spelling: Str {
+  date        | " Date"
+  sequence    | "sequence "
+  stop        | "stop"
+  note        | "\"driver's\n\"\"note\"\"\""
+}
+
+type Headings = List<Heading> where it.size <= 3
+
+fn outcome_of(sheet: Str) -> (List<Run>?, Groups?, List<SheetError>) {
+  var errors = List<SheetError>()
+  all = some(read_runs(sheet)) catch e {
+    errors.push(e)
+    none
+  }
+
+  groups = some(read_groups(sheet)) catch e {
+    errors.push(e)
+    none
+  }
+
+  (all, groups, errors)
+}
+
+test "invisible characters anywhere in a header change nothing, and those below it are kept" (
+  invisibles: Invisibles,
+  added: Headings,
+  is_quoted: Bool,
+  has_empty_rows: Bool,
+  is_backward: Bool,
+  divider: Divider,
+  seed: u16,
+) {
+  var headings: List<Text> = ["run", "stop", "on", "off", "group"]
+  if is_quoted { headings = headings.map(heading => "\"{heading}\"") }
+  for heading in added { headings.push(heading.spelling) }
+
+  var rng = random.new(seed)
+  rng.shuffle(edit headings)
+  separator = "{Char(divider.separator)}"
+  above = if has_empty_rows { "\n\"\"{separator} \r\n" } else { "" }
+  top = "{above}{headings.join(separator)}\r"
+
+  // Each row is another date and number, in any column that may be read as one.
+  var below = "\n"
+  for number in if is_backward { ["2", "1"] } else { ["1", "2"] } {
+    cells = headings.map(heading => if heading.contains("run") { "\u{200b}am" } else { "{number}" })
+    below.add("{cells.join(separator)}\n")
+  }
+
+  var marked = top.char_list()
+  for (invisible, place) in invisibles {
+    marked.insert(Int(place) % (marked.size + 1), invisible.character)
+  }
+
+  outcome = outcome_of(marked.map(c => "{c}").join("") + below)
+  expect outcome == outcome_of(top + below)
+  if outcome.0 is some(all) { expect all.all(run => run.id.name == "\u{200b}am") }
+}
+
 type Members = List<(Name, Name)> where it.size > 0
 
 test "each group has just the stops in its own rows" (
