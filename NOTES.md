@@ -20,8 +20,8 @@ None.
    `--max-repair`, every run is kept. `--doubt` brings no run back.
 6. A mistake in my counts or my question is refused, and never turns into a plausible answer.
    README.md gives the known exceptions.
-7. No trip joins rows with different dates.
-8. No trip goes from a sequence number to the same or a lower one.
+7. No trip joins rows with different dates, whatever invisible characters the headings have.
+8. No trip goes from a sequence number to the same or a lower one, likewise.
 9. A sheet with no `date` or `sequence` column and no doubled row gets the same repairs, answers and
    tables as it did before those were checked.
 10. With `--doubt`, a run's budget is what the limit gives it, or the changes that it needs if
@@ -55,6 +55,8 @@ None.
   Several rows that are pasted twice are accepted, as another lap.
 - Columns may be in any order and case, and others are ignored. A column that's read can't come
   twice. In the groups, only `group` and `stop` are read.
+- In both files, the header and any empty rows above it are read as they would be without their
+  invisible characters. So `date` with one and `date` without are a repeated column.
 - Commas, semicolons, tabs or bars may separate them. Files are UTF-8, and empty rows are skipped.
 - A quoted cell may have several lines. If those in one row hold a whole row's separators, or the
   header and every row have one, the sheet is refused, since stray quotes may have hidden rows.

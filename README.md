@@ -240,8 +240,8 @@ that, for results that pass:
 - Reading the options and the files that they name, splitting a file into rows and cells, skipping
   only the empty rows, and accepting every good sheet. Generated sheets have to read back as they
   were written.
-- Recognizing the headings. A `date` or `sequence` heading with an invisible character in it may be
-  missed, and that column is then ignored.
+- Recognizing the headings. Generated headers have to read the same with invisible characters
+  anywhere in them as they do without.
 - Refusing names that look alike, such as "Oak" and "oak", and accepting those that don't. The
   answers and proofs take any two names that are accepted as two things.
 - Refusing stray quotes that would hide rows.

@@ -302,8 +302,10 @@ test "an invisible character in a heading doesn't turn its column off" with scen
       Tue,1,Mill,0,5
       """
 
-    expect run_command("- {elm_to_mill} --csv", input: dated)
-      == CommandResult { stdout: csv_of(["1,Mon,0,0,0", "1,Tue,0,0,0"]) }
+    expect run_command("- {elm_to_mill} --csv", input: dated) == CommandResult {
+      stdout: csv_of(["1,Mon,0,0,0", "1,Tue,0,0,0"]),
+      stderr: "Other repairs, just as small, may give other answers.\n",
+    }
 
     backward = "run,{mark}sequence,stop,on,off\n1,2,Elm,5,0\n1,1,Mill,0,5\n"
     expect run_command("- {elm_to_mill}", input: backward)

@@ -240,8 +240,9 @@ data Row { line: Int, header: [Text], cells: [Text] }
 
 // csv.named_reader won't do, since it would hold empty rows and ignored columns to its rules too.
 fn for_each_row(text: Str, required: [Str], optional: [Str], handle: fn(Row) fails SheetError) {
-  separator = separator_of(text, required)
-  var reader = csv.reader(text, separator)
+  sheet = with_visible_header(text)
+  separator = separator_of(sheet, required)
+  var reader = csv.reader(sheet, separator)
   header = read_header(edit reader, separator)
   header_line = reader.line
   for column in required {
@@ -280,6 +281,25 @@ fn check_only_one(header: [Text], column: Str, line: Int) {
 fn is_one_line(cells: [Text]) -> Bool { not cells.any(cell => cell.has('\n')) }
 
 const separators: [csv.Separator; 4] = [',', ';', '\t', '|']
+
+// Leaves out the invisible characters in the header, and in any empty rows above it. That can't
+// wait until it's split into cells, since one before a heading's opening quote would be malformed.
+fn with_visible_header(text: Str) -> Text {
+  var top = "", is_quoted = false, has_heading = false
+  for (at, c) in unicode.char_indices(text) {
+    if c == '\n' and has_heading and not is_quoted { return top + text[at..] }
+    if spelling.is_invisible(c) { continue }
+
+    top.push_char(c)
+    if c == '"' {
+      is_quoted = not is_quoted
+    } else if not c.is_space() and not separators.any(separator => Char(separator) == c) {
+      has_heading = true
+    }
+  }
+
+  top
+}
 
 // Empty rows can mislead a guess, so that only serves to say what's wrong with a header.
 fn separator_of(text: Str, columns: [Str]) -> csv.Separator {

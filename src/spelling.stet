@@ -89,7 +89,7 @@ fn without_invisibles(text: Str) -> Text {
   visible
 }
 
-fn is_invisible(c: Char) -> Bool {
+pub fn is_invisible(c: Char) -> Bool {
   unicode.is_default_ignorable(c) or (unicode.category(c) is :control and not c.is_space())
 }
 
