@@ -33,5 +33,32 @@ if [ -c /dev/full ]; then
   expect_text err 'the output is incomplete'
 fi
 
+# With --csv, there are no rows, or even a header, unless the warnings were written in full.
+expect_no_rows() {
+  expect_exit 3 "$@"
+  [ ! -s out ] || { echo "$*: printed this without its warnings: $(cat out)"; exit 1; }
+}
+
+printf 'run,stop,on,off\npm,Elm,9,0\npm,Oak,0,1\n' > all_aside.csv
+{ cat counts.csv; seq 50000 | sed 's/$/,Elm,9,0/'; } > many_aside.csv
+rows='"$PROGRAM" --from Elm --to Oak --csv'
+if [ -c /dev/full ]; then
+  expect_no_rows sh -c "$rows many_aside.csv --max-repair 2 2> /dev/full"
+  expect_no_rows sh -c "$rows all_aside.csv --max-repair 2 2> /dev/full"
+  expect_no_rows sh -c "$rows all_aside.csv 2> /dev/full"  # It only warns of other repairs.
+  expect_exit 0 sh -c "$rows counts.csv 2> /dev/full"
+  expect_text out 'am,,1,1,1'
+fi
+
+expect_no_rows sh -c "$rows all_aside.csv 2>&-"
+
+# These take the start of the warnings, and lose the rest.
+expect_no_rows sh -c "ulimit -f 1; $rows many_aside.csv --max-repair 2"
+mkfifo pipe
+head -n 1 pipe > first_line &
+expect_no_rows sh -c "$rows many_aside.csv --max-repair 2 2> pipe"
+wait
+expect_text first_line 'Set aside'
+
 expect_exit 0 "$PROGRAM" --help
 expect_text out usage
