@@ -54,6 +54,14 @@ fn read_groups(file: cli.File?) -> Groups {
   read_sheet(named.path(), named.text(), sheets.read_groups)
 }
 
+// Standard error has taken all of these warnings, if there are any.
+spec fn was_delivered(warnings: Str) -> Bool {
+  warnings.is_empty()
+    or any Stderr.write(bytes) returned outcome {
+      outcome is :done and bytes == warnings.trim().bytes + "\n".bytes
+    }
+}
+
 fn run(options: Options) {
   // The report is about the question that was asked, under the limits that were given.
   claim before question.ask(searched, known, from, to, both_ways) {
@@ -77,14 +85,21 @@ fn run(options: Options) {
     }
   }
 
-  // The rows are about those findings too, and never come without their warnings.
+  // The rows are about those findings too, and never come without all of their warnings.
   claim before spreadsheet.write(found) {
     any study.study(_, posed, _, _) returned answer {
       answer == found and any report.warnings(asked_about, warned_of) returned text {
-        identical(asked_about, posed) and warned_of == found and print_warnings(text) returned _
+        identical(asked_about, posed) and warned_of == found and was_delivered(text)
       }
     }
   }
+
+  // Nor is anything else printed until then.
+  claim before io.with_stdout(_) {
+    if options.csv { last report.warnings returned text and was_delivered(text) }
+  }
+
+  claim never uses Stdout except [io.with_stdout]
 
   // A mistake never turns into an answer.
   claim before report.write(_, _, _) {

@@ -37,6 +37,8 @@ pub fn write(question: Question, findings: Findings, print: fn([u8]) fails io.Er
 
 // What the analyst has to be told even if she asks for CSV in place of the report.
 pub fn warnings(question: Question, findings: Findings) -> Text {
+  claim if not findings.set_aside.is_empty() { not result.is_empty() }
+
   other_repairs(findings) + stops_left_out(question, findings) + set_aside(findings.set_aside)
 }
 
