@@ -39,6 +39,8 @@ None.
 14. With `--csv`, each run in the answers has one row, in the sheet's order, with its own name, date
     and numbers. They stay in their columns whatever the run is called. Standard output has only the
     header and those rows, so what rules 4 and 5 tell me goes to standard error.
+15. With `--csv`, I never get rows without their warnings. If those can't be written in full,
+    standard output is empty and the exit code is 3, even if every run was set aside.
 
 ## Other rules that a user would notice
 

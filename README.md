@@ -102,7 +102,8 @@ runs and any of the question's stops that are only on them, and has the warning 
     Run   Changes needed  Allowed
     0830              11        2
 
-If every run is set aside, there's just the header, and the exit code is 1.
+If every run is set aside, there's just the header, and the exit code is 1. If there are warnings
+and they can't be written in full, nothing is printed on standard output, and the exit code is 3.
 
 Names and dates are written as they are, apart from quoting and control characters. **Import those
 two columns as text,** or a spreadsheet may turn `0700` into 700, and run a name that starts with

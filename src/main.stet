@@ -134,8 +134,13 @@ fn run(options: Options) {
   if findings.solved.is_empty() { fail Failure.all_set_aside }
 }
 
+// io.print_error won't do, since it ignores a write that fails. The report has already replaced any
+// control characters.
 fn print_warnings(text: Str) {
-  if not text.is_empty() { io.print_error(text.trim()) }
+  if text.is_empty() { return }
+  if Stderr.write("{text.trim()}\n") is :failed(reason) {
+    fail Failure.write_failed("the warnings are incomplete, so there are no rows: {reason}")
+  }
 }
 
 fn report_error(exit_code: u8, message: Str) -> u8 {
