@@ -523,8 +523,19 @@ test "two apostrophes aren't a double quote, and a mark beside a letter isn't it
   expect refusal("{header}1,{a},0,0\n1,{b},0,0") == "accepted"
 }
 
-test "a character is like the several that Unicode spells it with" {
-  (short, long) = each(("2 ½", "2 1\u{2044}2"), ("5\u{2033}", "5′′"), ("O´Hare", "O \u{301}Hare"))
+test "a character is like the several that Unicode spells it with, whatever else differs" {
+  (short, long) = each(
+    ("2 ½", "2 1\u{2044}2"),
+    ("5\u{2033}", "5′′"),
+    ("O´Hare", "O \u{301}Hare"),
+    ("\u{ff40}u¨", "`u \u{308}"),
+    ("5 \u{2033} Kadıköy", "5′′KADIKÖY"),
+    ("ı¨", "I \u{308}"),
+    ("5”", "5′′"),
+    ("5''", "5′′"),
+    ("O'Hare", "O \u{301}Hare"),
+  )
+
   expect refusal("{header}1,{short},0,0\n1,{long},0,0").contains(" looks like ")
 }
 

@@ -13,10 +13,7 @@ pub fn Spellings.new() -> Spellings { Spellings { accepted: Set(), first: Map() 
 pub fn Spellings.add(edit self, name: Str, line: Int) -> Spelling? {
   if @accepted.has(name) { return none }
 
-  // No one look will do. "2 ½" is like "2½", and also like itself with the fraction spelled out,
-  // where the space is between two digits and so has to stay.
-  visible = without_invisibles(name)
-  for look in [look_of(visible), look_of(simplified(visible))] {
+  for look in looks_of(name) {
     earlier = @first.get_or_insert(look, Spelling { name, line })
     if earlier.name != name { return earlier }
   }
@@ -25,23 +22,39 @@ pub fn Spellings.add(edit self, name: Str, line: Int) -> Spelling? {
   none
 }
 
-// Leaves out case, the width of a space, the style of a quote or a dash, and how a letter is
-// encoded.
-fn look_of(name: Str) -> Text {
-  var typed = ""
-  for c in name.chars { typed.push_char(as_typed(c)) }
-  unicode.words(unicode.name_key(unicode.nfkc(typed))).join(" ")
+// Two names are alike if they share a look. One won't do, since Unicode spells some characters as
+// several, and those can be read either way. ′′ is like a double quote and like two apostrophes,
+// though those aren't alike, and "2 ½" has a space between digits only once it's spelled out.
+fn looks_of(name: Str) -> [Text; 2] {
+  visible = without_invisibles(name)
+  [look_of(visible), look_of(spelled_out(visible))]
 }
 
-// Leaves out what else a person overlooks in a name.
-fn simplified(name: Str) -> Text { with_one_i(decomposed(without_spacing(name))) }
+// Leaves out what a person overlooks in a name: case, spacing, the style of a quote or a dash, the
+// dot on an i, and how a letter is encoded.
+fn look_of(name: Str) -> Text {
+  unicode.name_key(with_one_i(decomposed(without_spacing(name))))
+}
+
+// Writes a name the same way, whether a character in it was given whole or in parts. Unicode spells
+// a lone accent with a space, which becomes ◌ here, so that u¨ isn't taken for ü.
+fn spelled_out(name: Str) -> Text {
+  var spelled = ""
+  for word in unicode.words(unicode.name_key(unicode.nfkc(name))) {
+    spelled.add(if word.chars.first() is some(c) and is_accent(c) { "◌{word}" } else { " {word}" })
+  }
+
+  spelled.replace("◌\u{301}", "´").replace("′′", "\u{2033}")
+}
+
+fn is_accent(c: Char) -> Bool { unicode.category(c) is :nonspacing_mark }
 
 // Turkish pairs i with İ and ı with I, so an i's dot is left out. In a decomposed name, that may
 // come after the letter's other accents.
 fn with_one_i(name: Str) -> Text {
   var plain = "", is_on_i = false
   for c in name.chars {
-    if unicode.category(c) is not :nonspacing_mark { is_on_i = c is 'i' | 'ı' | 'I' }
+    if not is_accent(c) { is_on_i = c is 'i' | 'ı' | 'I' }
     if is_on_i and c == '\u{307}' { continue }
     plain.push_char(if c == 'ı' { 'i' } else { c })
   }
@@ -49,11 +62,14 @@ fn with_one_i(name: Str) -> Text {
   plain
 }
 
-// Takes each character apart, as é into e and its accent, once three more quotes are as typed. The
-// acute would otherwise become a space with an accent, and the double prime two single ones.
-fn decomposed(name: Str) -> Text {
-  marked = unicode.nfd(name).replace("´", "'").replace("\u{2033}", "\"")
-  unicode.nfkd(marked).replace("′", "'")
+// Takes each character apart, as é into e and its accent. Quotes go first, or ´ would become an
+// accent, and again afterward, for those that were in another form, such as a wide one.
+fn decomposed(name: Str) -> Text { retyped(unicode.nfkd(retyped(unicode.nfd(name)))) }
+
+fn retyped(name: Str) -> Text {
+  var typed = ""
+  for c in name.chars { typed.push_char(as_typed(c)) }
+  typed
 }
 
 // A space between two digits stays, since "2 12" isn't "21 2".
@@ -93,12 +109,12 @@ pub fn is_invisible(c: Char) -> Bool {
   unicode.is_default_ignorable(c) or (unicode.category(c) is :control and not c.is_space())
 }
 
-// Undoes what a word processor or another keyboard does to quotes and dashes. The acute and the
-// primes are left to `decomposed`, so that a name's first look has them as Unicode spells them.
+// Undoes what a word processor or another keyboard does to quotes and dashes.
 table as_typed(c: Char) -> Char {
   '\u{2018}'..='\u{201b}' or '\u{2bc}'  => '\''
-  '`' or '‹' or '›'                     => '\''
-  '\u{201c}'..='\u{201f}' or '«' or '»' => '"'
+  '´' or '`' or '′' or '‹' or '›'       => '\''
+  '\u{201c}'..='\u{201f}' or '\u{2033}' => '"'
+  '«' or '»'                            => '"'
   '\u{2010}'..='\u{2015}' or '\u{2212}' => '-'
   else                                  => c
 }
