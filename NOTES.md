@@ -41,6 +41,9 @@ None.
     header and those rows, so what rules 4 and 5 tell me goes to standard error.
 15. With `--csv`, I never get rows without their warnings. If those can't be written in full,
     standard output is empty and the exit code is 3, even if every run was set aside.
+16. Two stops, runs, dates or groups are refused, with both spellings and their lines, if their
+    names differ only in case, spacing, invisible characters, the style of a quote or a dash, or how
+    a letter is encoded, in any combination. Names that differ otherwise are accepted.
 
 ## Other rules that a user would notice
 
@@ -64,12 +67,10 @@ None.
   header and every row have one, the sheet is refused, since stray quotes may have hidden rows.
 - Cells are trimmed of spaces, including no-break and other Unicode ones. Otherwise names have to
   match exactly, including their case.
-- Two stops, runs, dates or groups are refused if their names differ only in case, spacing,
-  invisible characters, the style of a quote or a dash, or how a letter is encoded.
 - All spacing in a name is overlooked, except between two digits, where one space is like several.
   A digit may be in any script or style, such as ٢ or ², but ½ isn't one.
 - All of ' ‘ ’ ‚ ‛ ʼ ´ ` ′ ‹ › count as one mark, and all of " “ ” „ ‟ ″ « » as another. Two
-  apostrophes aren't a double quote.
+  apostrophes aren't a double quote, though two primes are like either.
 - i, ı, I and İ count as one letter in a name. Any other accent makes another letter.
 - A question is refused if it names something unknown, something that's both a stop and a group, or
   a group with a stop that's on no run. A stop that's only on set-aside runs is still known, and

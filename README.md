@@ -63,6 +63,11 @@ The counts may also have either or both of these columns:
   is refused. Gaps are fine, and `#` still counts 1, 2, 3. Without this column, a row that repeats
   the stop and both counts of the one above it in its run is refused, unless both counts are 0.
 
+Headings are read without their invisible characters. Two stops, runs, dates or groups are refused
+if their names look alike, as "Oak / Main" and "oak/main" do, or "O'Hare" and "O´Hare". A space
+between two digits counts, so "2 12" and "21 2" are different. Names are printed as they were
+written, and a question has to give them exactly.
+
 A change is one rider in one count. Where repairs tie, it lowers counts, and keeps those at earlier
 stops. **Without `--doubt`, the answers hold only for the repaired counts,** and the report warns if
 they rest on a repair. Under the answers, it also names any of the question's stops that are only on
@@ -111,8 +116,9 @@ two columns as text,** or a spreadsheet may turn `0700` into 700, and run a name
 
 ## Allowing for miscounts
 
-The counts alone fix how many riders cross a split, so that question gets one exact number, even if
-the counters missed people. For a range, say how wrong each run's counts may be:
+If no run crosses a split twice, the counts alone fix how many riders cross it. That question then
+gets one exact number, even if the counters missed people. For a range, say how wrong each run's
+counts may be:
 
     tmp/trips example/counts.csv --groups example/groups.csv --from west --to east --both-ways \
       --max-repair 2 --doubt 2
@@ -172,11 +178,13 @@ These aren't refused, and can give a wrong answer.
   Two days of one run, if they're next to each other, then become one run.
 - **A repeated row that isn't next to its original,** with no `sequence` column, is another visit.
   So several rows that are pasted twice pass as another lap, and their riders are counted twice.
+- **A name that's only invisible characters** isn't refused as blank, and is one more name.
+- **A row between two stray quotes** may be hidden, if it also leaves off an empty last cell.
 
 ## What's proved, checked and tested
 
 The proofs start once a sheet has been split into rows and its headings have been recognized, and
-they stop before anything is printed. So they're about the numbers and tables that the command works
+they stop at the printing. So they're mostly about the numbers and tables that the command works
 out. That it reads your files and options rightly, and prints what it found, is only tested.
 
 **Checked every time.** The solver isn't proved. Its results are checked, and the command stops with
@@ -231,6 +239,8 @@ that, for results that pass:
 - A CSV reader that splits only at commas finds those five cells in their columns, with control
   characters replaced, whatever the run is called. If a name or a date starts with a byte-order
   mark, what's in its line is only tested.
+- With `--csv`, nothing goes to standard output until standard error has taken the whole text of any
+  warnings. If a run is set aside, that text isn't empty. What it says is only tested.
 
 **Only tested.**
 
@@ -251,4 +261,5 @@ that, for results that pass:
   with a model's. test/large.py audits the printed tables of large ones, with and without
   `--both-ways`, `--groups`, `--doubt` and a percentage.
 - What `--csv` puts on standard error, and printing its rows. On small runs, both are compared with
-  a model's, and test/large_csv.py holds them against the report on 6,000 runs.
+  a model's, and test/large_csv.py holds them against the report on 6,000 runs. test/run.sh checks
+  the exit code with a standard error that's full, closed or cut short.
