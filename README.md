@@ -79,7 +79,9 @@ the trip, give the second visit its own name.
 It exits with 0 for an answer, 1 if every run was set aside, 2 for a mistake in the input or the
 options, and 3 if output was lost. 6,000 runs of 60 stops take about ten seconds. One
 very long run is slower: 1,000 visits take about a second, and 4,000 over 20 seconds and 500 MB.
-`--doubt` takes up to about twice the time and memory, however large its limit is.
+`--doubt` takes up to about twice the memory, however large its limit is. It takes about twice the
+time on busy runs, and nearly four times as long on quiet ones: 2.8 s became 10.6 s on 6,000 runs of
+60 stops and 8 riders.
 
 ## Each run's answers in a spreadsheet
 
@@ -110,9 +112,10 @@ runs and any of the question's stops that are only on them, and has the warning 
 If every run is set aside, there's just the header, and the exit code is 1. If there are warnings
 and they can't be written in full, nothing is printed on standard output, and the exit code is 3.
 
-Names and dates are written as they are, apart from quoting and control characters. **Import those
-two columns as text,** or a spreadsheet may turn `0700` into 700, and run a name that starts with
-`=`, `+`, `-` or `@` as a formula.
+Names and dates are written as they are, apart from quoting, except that control characters become
+U+FFFD (�). That includes tabs, line breaks and the direction marks in a date in Arabic style.
+**Import those two columns as text,** or a spreadsheet may turn `0700` into 700, and run a name that
+starts with `=`, `+`, `-` or `@` as a formula.
 
 ## Allowing for miscounts
 
@@ -152,8 +155,9 @@ the two answers.** To choose a limit:
 - Count some runs by hand, and add up how far each on and each off is from the counter's. A rider
   who was missed at both doors is two changes. Choose a limit that covers the worst run.
 - If you only know the counters' error rate, go well above it, since many runs are worse than the
-  average. With 2% missed and 2% counted twice, on simulated runs of 50 riders, `4%` covered about 7
-  runs in 10, and `8%` covered 99 in 100.
+  average. With 2% missed and 2% counted twice, on simulated runs of 50 riders and 10 stops, `4%`
+  covered about 7 runs in 10, and `8%` covered 99 in 100. At 30 stops, they covered about 6 in 10,
+  and 98 in 100.
 - A share suits runs of different sizes. But it's a share of what was counted, rounded down, so a
   quiet run or a dead counter gets little or nothing. Use a number for those.
 - `--doubt 0` takes in every smallest repair, and no more. More doubt never narrows the range, so
@@ -172,6 +176,13 @@ These aren't refused, and can give a wrong answer.
   a question about Oak leaves out its riders. The same goes for runs and dates.
 - **An accent that's left off,** as in "ECOLE" for "École", is such a misspelling too. The one
   exception is the dot on an i, since i, ı, I and İ count as one letter.
+- **Some look-alikes** get through: letters from other alphabets, such as a Cyrillic А for a Latin
+  A, `ș` beside `ş`, `--` for a dash, and rare dashes such as U+2043.
+- **A misspelled group** loses its stop. With `wset,Oak` in the groups, `west` has no Oak, and only
+  the list of stops at the top of the report shows it.
+- **A ditto mark that a spreadsheet saved** is taken as a name, in either file.
+- **A `route` column** is ignored, so two routes' runs with one name become one run if they're next
+  to each other.
 - **A "Total" row** is taken as one more stop, or one more run.
 - **A run that's listed backward, with no `sequence` column,** is repaired like any miscount.
 - **Dates or sequences under other column names,** such as `day` or `stop_sequence`, are ignored.
