@@ -1039,6 +1039,166 @@ test "with --csv and every run set aside, there's just the header, and no answer
   })
 }
 
+test "the answers rest on a repair that drops alightings at both ends of a run" with scenarios {
+  with_tool(() => {
+    write_file(
+      "counts.csv",
+      "run,stop,on,off\n0700,Elm,2,1\n0700,Oak,1,0\n0700,Mill,0,2\n0700,Park,0,3\n",
+    )
+
+    expect run_command("counts.csv {elm_to_mill}") == CommandResult {
+      stdout: """
+        Riders from Elm
+                 to Mill
+
+        Smallest possible: 1
+        Largest possible:  2
+
+        That's out of 3 riders on 1 run, 1 of them repaired.
+        Other repairs, just as small, may give other answers.
+
+        == Repairs ==
+
+        Run 0700: 3 changes
+        #  Stop  Count  Counted  Repaired
+        1  Elm   off          1         0
+        4  Park  off          3         1
+
+        == Trips that give the smallest answer, 1 ==
+
+        Run 0700: 1 of 3 riders
+        #  From  #  To    Riders  Asked
+        1  Elm   3  Mill       1  yes
+        1  Elm   4  Park       1
+        2  Oak   3  Mill       1
+
+        == Trips that give the largest answer, 2 ==
+
+        Run 0700: 2 of 3 riders
+        #  From  #  To    Riders  Asked
+        1  Elm   3  Mill       2  yes
+        2  Oak   4  Park       1
+
+        """,
+    }
+  })
+}
+
+test "who crosses a split is a range if the run crosses it twice" with scenarios {
+  with_tool(() => {
+    write_file("groups.csv", sides)
+    input = "run,stop,on,off\n1,Elm,2,0\n1,Mill,2,0\n1,Park,0,2\n1,Oak,0,2\n"
+    command = "- --groups groups.csv --from west --to east --both-ways"
+    expect run_command(command, input: input) == CommandResult {
+      stdout: """
+        Riders from Elm, Oak
+                 to Mill, Park
+                 or the other way
+
+        Smallest possible: 0
+        Largest possible:  4
+
+        That's out of 4 riders on 1 run, 0 of them repaired.
+
+        == Trips that give the smallest answer, 0 ==
+
+        Run 1: 0 of 4 riders
+        #  From  #  To    Riders  Asked
+        1  Elm   4  Oak        2
+        2  Mill  3  Park       2
+
+        == Trips that give the largest answer, 4 ==
+
+        Run 1: 4 of 4 riders
+        #  From  #  To    Riders  Asked
+        1  Elm   3  Park       2  yes
+        2  Mill  4  Oak        2  yes
+
+        """,
+    }
+  })
+}
+
+test "with --csv and doubt, a share sets aside just the run that's past it" with scenarios {
+  with_tool(() => {
+    input = """
+      run,stop,on,off
+      0630,Elm,6,0
+      0630,Mill,0,5
+      0700,Elm,7,0
+      0700,Mill,0,6
+      0730,Elm,2,0
+      0730,Mill,0,2
+      """
+
+    command = "- {elm_to_mill} --max-repair 9.09% --doubt 3 --csv"
+    expect run_command(command, input: input) == CommandResult {
+      stdout: csv_of(["0700,,6,5,8", "0730,,2,1,3"]),
+      stderr: """
+        == Set aside, and not in the answers: 1 run ==
+
+        Run   Changes needed  Allowed
+        0630               1        0
+
+        """,
+    }
+  })
+}
+
+test "a sheet may have tabs, empty rows, a long note and a comma in a name" with scenarios {
+  with_tool(() => {
+    write_file(
+      "counts.tsv",
+      "\t\t\t\t\n\nOff\tnote\t STOP \tRun\tOn\n0\t\"late,\nand wet\"\tElm, North\t0700\t4\n"
+        + "\t\t\t\t\n1\t\tOak\t0700\t0\n3\t\tMill \t0700\t0",
+    )
+
+    expect run_command(`counts.tsv --from "Elm, North" --to Mill --csv`)
+      == CommandResult { stdout: csv_of(["0700,,4,3,3"]) }
+  })
+}
+
+test "ditto marks that would hide a run are refused" with scenarios {
+  with_tool(() => {
+    input = "run,stop,on,off,note\n1,Elm,5,0,rain\n1,Oak,0,5,\"\n2,Elm,7,0,\n2,Oak,0,7,\"\n"
+    expect run_command("- --from Elm --to Oak", input: input)
+      == refused("-: line 3: a quote opens here, and seems to take in the rows below it")
+  })
+}
+
+test "a misspelled stop in a group is refused, and doesn't lose its riders" with scenarios {
+  with_tool(() => {
+    write_file("groups.csv", "group,stop\nwest,Elm\nwest,Okk\n")
+    input = "run,stop,on,off\n1,Elm,2,0\n1,Oak,1,0\n1,Mill,0,3\n"
+    expect run_command("- --groups groups.csv --from west --to Mill", input: input)
+      == refused("group \"west\" has the stop \"Okk\", which is on no run")
+  })
+}
+
+test "names that are only nearly alike keep their own riders" with scenarios {
+  with_tool(() => {
+    input = """
+      run,stop,on,off
+      1,Elm,255,0
+      1,Café,0,1
+      1,Cafe´,0,2
+      1,ü,0,4
+      1,u¨,0,8
+      1,École,0,16
+      1,ECOLE,0,32
+      1,5'',0,64
+      1,5\u{2033},0,128
+      """
+
+    expect run_command(`- --from Elm --to Café --to ü --to École --to "5''" --csv`, input: input)
+      == CommandResult { stdout: csv_of(["1,,255,85,85"]) }
+  })
+}
+
+test "two primes in place of a double one don't make another stop" with scenarios {
+  with_tool(() => expect_spellings_refused("Pier 5\u{2033}", "PIER5′′"))
+}
+
 test "a reader that goes away ends the tool with 141" with scenarios {
   with_tool(() => {
     process = start_command("counts.csv {elm_to_mill}{each("", " --csv")}")
