@@ -2,6 +2,7 @@ import cli
 import io
 import system
 import ./allowance { Allowance, Doubt }
+import ./mistakes { SheetError }
 import ./question { Groups }
 import ./report
 import ./sheets
@@ -34,7 +35,7 @@ Options is cli.Cli {
 type Failure = all_set_aside | bad_input(Text) | write_failed(Text)
 
 // Reads standard input if there's no path.
-fn read_sheet<T: Owned>(path: Path?, name: Str, parse: fn(Str) -> T fails sheets.SheetError) -> T {
+fn read_sheet<T: Owned>(path: Path?, name: Str, parse: fn(Str) -> T fails SheetError) -> T {
   contents = io.reader_or_stdin(path).read_all() catch e { fail Failure.bad_input("{e}") }
   text = contents.utf8() else fail Failure.bad_input("{name}: the file isn't UTF-8 text")
   parse(text) catch e { fail Failure.bad_input("{name}: {e.message()}") }

@@ -1,45 +1,10 @@
-// Reads the analyst's CSV files.
-import csv
+// Says what the rows of the analyst's two sheets mean: the counts, and the groups of stops.
 import unicode
+import ./mistakes { SheetError }
 import ./question { Groups }
+import ./rows { Row }
 import ./runs { Count, Run, RunId, Visit }
-import ./spelling { Spelling, Spellings }
-
-pub data SheetError { line: Int, problem: Problem }
-
-pub type Problem =
-  | malformed(csv.ErrorKind)
-  | no_column(Text)
-  | no_rows
-  | stray_quote
-  | blank(column: Text)
-  | bad_count(column: Text, cell: Text)
-  | split_run(RunId)
-  | out_of_sequence(number: Count, above: Count)
-  | doubled_row
-  | respelled(name: Text, earlier: Spelling)
-
-pub fn SheetError.message(self) -> Text {
-  reason: Text = match @problem {
-    :malformed(kind) => "{kind.message()}"
-    :no_column(column) => "the header has no column called {column}"
-    :no_rows => "there are no rows below the header"
-    :stray_quote => "a quote opens here, and seems to take in the rows below it"
-    :blank(column) => "the {column} cell is blank"
-    :bad_count(column, cell) =>
-      "{column} is \"{cell}\", but must be a whole number from 0 to {runs.max_count.with_commas()}"
-    :split_run(id) => "run \"{id.label()}\" appeared earlier, and a run's rows must be together"
-    :out_of_sequence(number, above) =>
-      "sequence is {number}, but must be greater than the {above} above it in its run"
-    :doubled_row =>
-      "this row repeats the one above it, so remove it, or add a sequence column if both are meant"
-    :respelled(name, earlier) =>
-      "\"{name}\" looks like \"{earlier.name}\" on line {earlier.line}, so make them the same or "
-        + "plainly different"
-  }
-
-  "line {@line}: {reason}"
-}
+import ./spelling { Spellings }
 
 // What one row of the counts says.
 data Entry { run: RunId, sequence: Count?, visit: Visit }
@@ -96,7 +61,7 @@ pub fn read_runs(text: Str) -> List<Run> {
 
   var gathered = Gathered {}
   var run_names = Spellings.new(), dates = Spellings.new(), stop_names = Spellings.new()
-  for_each_row(text, ["run", "stop", "on", "off"], ["date", "sequence"], row => {
+  rows.for_each(text, ["run", "stop", "on", "off"], ["date", "sequence"], row => {
     entry = read_entry(row)
     check_spelling(edit run_names, entry.run.name, row.line)
     if entry.run.date is some(date) { check_spelling(edit dates, date, row.line) }
@@ -212,7 +177,7 @@ pub fn read_groups(text: Str) -> Groups {
   claim if succeeds { read_member never failed }
 
   var groups: Groups = Map(), group_names = Spellings.new()
-  for_each_row(text, ["group", "stop"], [], row => {
+  rows.for_each(text, ["group", "stop"], [], row => {
     Member { group, stop } = read_member(row)
     check_spelling(edit group_names, group, row.line)
     groups.get_or_insert(group, []).push(stop)
@@ -235,109 +200,6 @@ fn check_spelling(edit spellings: Spellings, name: Str, line: Int) {
   }
 }
 
-// A row's cells, and the name of the column that each is in.
-data Row { line: Int, header: [Text], cells: [Text] }
-
-// csv.named_reader won't do, since it would hold empty rows and ignored columns to its rules too.
-fn for_each_row(text: Str, required: [Str], optional: [Str], handle: fn(Row) fails SheetError) {
-  sheet = with_visible_header(text)
-  separator = separator_of(sheet, required)
-  var reader = csv.reader(sheet, separator)
-  header = read_header(edit reader, separator)
-  header_line = reader.line
-  for column in required {
-    if not header.any(name => name == column) {
-      fail SheetError { line: header_line, problem: :no_column(column) }
-    }
-
-    check_only_one(header, column, header_line)
-  }
-
-  for column in optional { check_only_one(header, column, header_line) }
-
-  var has_rows = false, is_width_sure = is_one_line(reader.row)
-  while next_row(edit reader, separator) {
-    if reader.row.size != header.size {
-      fail SheetError { line: reader.line, problem: :malformed(:wrong_cell_count) }
-    }
-
-    handle(Row { line: reader.line, header, cells: reader.row })
-    has_rows = true
-    if is_one_line(reader.row) { is_width_sure = true }
-  }
-
-  if not has_rows { fail SheetError { line: header_line, problem: :no_rows } }
-
-  // Stray quotes that join lines in every row, and in the header, get past check_quotes.
-  if not is_width_sure { fail SheetError { line: header_line, problem: :stray_quote } }
-}
-
-fn check_only_one(header: [Text], column: Str, line: Int) {
-  if header.count(name => name == column) > 1 {
-    fail SheetError { line, problem: :malformed(:duplicate_column) }
-  }
-}
-
-fn is_one_line(cells: [Text]) -> Bool { not cells.any(cell => cell.has('\n')) }
-
-const separators: [csv.Separator; 4] = [',', ';', '\t', '|']
-
-// Leaves out the invisible characters in the header, and in any empty rows above it. That can't
-// wait until it's split into cells, since one before a heading's opening quote would be malformed.
-fn with_visible_header(text: Str) -> Text {
-  var top = "", is_quoted = false, has_heading = false
-  for (at, c) in unicode.char_indices(text) {
-    if c == '\n' and has_heading and not is_quoted { return top + text[at..] }
-    if spelling.is_invisible(c) { continue }
-
-    top.push_char(c)
-    if c == '"' {
-      is_quoted = not is_quoted
-    } else if not c.is_space() and not separators.any(separator => Char(separator) == c) {
-      has_heading = true
-    }
-  }
-
-  top
-}
-
-// Empty rows can mislead a guess, so that only serves to say what's wrong with a header.
-fn separator_of(text: Str, columns: [Str]) -> csv.Separator {
-  for separator in separators {
-    var reader = csv.reader(text, separator)
-    header = read_header(edit reader, separator) catch _ { continue }
-    if columns.all(column => header.any(name => name == column)) { return separator }
-  }
-
-  csv.guess_separator(text)
-}
-
-fn read_header(edit reader: csv.Reader, separator: csv.Separator) -> List<Text> {
-  if not next_row(edit reader, separator) { return [] }
-  reader.row.map(name => unicode.trim(name).lower_ascii())
-}
-
-// Skips empty rows, which spreadsheets export as their separators alone.
-fn next_row(edit reader: csv.Reader, separator: csv.Separator) -> Bool {
-  loop {
-    has_row = reader.next() catch e {
-      fail SheetError { line: e.line, problem: :malformed(e.kind) }
-    }
-
-    if not has_row { return false }
-    check_quotes(reader.row, separator, reader.line)
-    if reader.row.any(cell => not unicode.trim(cell).is_empty()) { return true }
-  }
-}
-
-// Two stray quotes, such as ditto marks, make one cell of the rows between them. That's valid CSV,
-// but unlike a note of several lines, the cell then holds a whole row's separators.
-fn check_quotes(cells: [Text], separator: csv.Separator, line: Int) {
-  enclosed =
-    cells.sum(cell => if cell.has('\n') { cell.bytes.count(byte => byte == separator) } else { 0 })
-  if enclosed > 0 and enclosed >= cells.size - 1 { fail SheetError { line, problem: :stray_quote } }
-}
-
 spec fn lacks(row: Row, column: Str) -> Bool {
   every name in row.header { name != column }
 }
@@ -354,7 +216,8 @@ spec fn has_count(row: Row, column: Str, riders: Int) -> Bool {
   }
 }
 
-// A blank count isn't taken as 0, since it may mean that the counter was broken.
+// Returns the row's text in that column, without the spaces around it. No cell that's read may be
+// blank, since a blank name could be any other, and a blank count may mean a broken counter.
 fn cell(row: Row, column: Str) -> Text {
   at = row.header.find_where(name => name == column) else panic("the header has the column")
   text = unicode.trim(row.cells[at])

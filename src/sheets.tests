@@ -1,5 +1,8 @@
+import csv
 import random
 import tasks
+import ./mistakes { Problem }
+import ./spelling { Spelling }
 
 const header = "run,stop,on,off\n"
 
