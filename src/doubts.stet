@@ -3,21 +3,16 @@ import ./allowance { Allowance, is_most_permitted, permits }
 import ./bounds { Goal }
 import ./extremes { Extreme, is_extreme, wins_ties }
 import ./question { Question }
-import ./runs { Run }
 import ./study { Solved, is_solved }
 
-// `budget` is the most changes by which the run's counts may be wrong.
-pub data Doubted { run: Run, budget: Int, smallest: Extreme, largest: Extreme }
+// A run's wider bounds. `budget` is the most changes by which its counts may be wrong.
+pub data Doubted { budget: Int, smallest: Extreme, largest: Extreme }
 
 pub fn Doubted.extreme(self, goal: Goal) -> read Extreme {
   match goal {
     :smallest => @smallest
     :largest => @largest
   }
-}
-
-pub fn riders(all: [Doubted], goal: Goal) -> Int {
-  all.sum(each => each.extreme(goal).bound.riders)
 }
 
 // The budget is what the doubt gives the run, or the changes that it needs if that's more.
@@ -44,26 +39,29 @@ spec fn is_chosen(
   }
 }
 
-pub spec fn is_exact(doubted: Doubted, question: Question) -> Bool {
-  is_extreme(doubted.run.visits, doubted.budget, question, :smallest, doubted.smallest)
-    and is_extreme(doubted.run.visits, doubted.budget, question, :largest, doubted.largest)
-}
-
-spec fn is_widened(solved: Solved, question: Question, doubt: Allowance, doubted: Doubted) -> Bool {
-  doubted.run == solved.run
-    and is_budget(solved, doubt, doubted.budget)
-    and is_exact(doubted, question)
+spec fn widens(solved: Solved, question: Question, doubt: Allowance, doubted: Doubted) -> Bool {
+  is_budget(solved, doubt, doubted.budget)
+    and is_extreme(solved.run.visits, doubted.budget, question, :smallest, doubted.smallest)
+    and is_extreme(solved.run.visits, doubted.budget, question, :largest, doubted.largest)
     and is_chosen(solved, doubted.budget, question, :smallest, doubted.smallest)
     and is_chosen(solved, doubted.budget, question, :largest, doubted.largest)
 }
 
-fn widen(solved: Solved, question: Question, doubt: Allowance) -> Doubted {
+// The run has wider bounds just if there's doubt, and they're the ones for that much of it.
+pub spec fn is_widened(solved: Solved, question: Question, doubt: Allowance?) -> Bool {
+  if doubt is some(limit) {
+    solved.doubted is some(doubted) and widens(solved, question, limit, doubted)
+  } else {
+    solved.doubted is none
+  }
+}
+
+pub fn widen(solved: Solved, question: Question, doubt: Allowance) -> Doubted {
   proved require is_solved(solved, question)
-  claim is_widened(solved, question, doubt, result)
+  claim widens(solved, question, doubt, result)
 
   budget = max(doubt.most_changes(solved.run.visits), solved.repair.changes)
   Doubted {
-    run: solved.run,
     budget,
     smallest: widen_bound(solved, budget, question, :smallest),
     largest: widen_bound(solved, budget, question, :largest),
@@ -79,21 +77,4 @@ fn widen_bound(solved: Solved, budget: Int, question: Question, goal: Goal) -> E
   found = extremes.extreme(solved.run.visits, budget, question, goal)
   if found.bound.riders != solved.bound(goal).riders { return found }
   Extreme { repair: solved.repair, bound: solved.bound(goal) }
-}
-
-pub spec fn widens_each(
-  solved: [Solved],
-  question: Question,
-  doubt: Allowance,
-  all: [Doubted],
-) -> Bool {
-  all.size == solved.size
-    and every at in 0..all.size { is_widened(solved[at], question, doubt, all[at]) }
-}
-
-pub fn widen_each(kept: [Solved], question: Question, doubt: Allowance) -> List<Doubted> {
-  proved require every solved in kept { is_solved(solved, question) }
-  claim widens_each(kept, question, doubt, result)
-
-  kept.map(solved => widen(solved, question, doubt))
 }

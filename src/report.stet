@@ -14,26 +14,19 @@ pub fn write(question: Question, findings: Findings, print: fn([u8]) fails io.Er
   print(set_aside(findings.set_aside))
   if findings.solved.is_empty() { return }
 
-  if findings.doubted is some(all) {
-    for goal in Goal.all {
-      print(trips_heading(findings, goal))
-      for doubted in all { print(doubted_tables(question, doubted, goal)) }
-    }
-
-    return
-  }
-
-  repaired = findings.solved.any(solved => solved.repair.changes > 0)
-  if repaired { print("\n== Repairs ==\n") }
+  if findings.solved.any(rests_on_repair) { print("\n== Repairs ==\n") }
   for solved in findings.solved {
-    if solved.repair.changes > 0 { print(repairs(solved)) }
+    if rests_on_repair(solved) { print(repairs(solved)) }
   }
 
   for goal in Goal.all {
     print(trips_heading(findings, goal))
-    for solved in findings.solved { print(solved_table(question, solved, goal)) }
+    for solved in findings.solved { print(tables(question, solved, goal)) }
   }
 }
+
+// With doubt, the answers already take in every smallest repair, and each table lists its changes.
+fn rests_on_repair(solved: Solved) -> Bool { solved.doubted is none and solved.repair.changes > 0 }
 
 // What the analyst has to be told even if she asks for CSV in place of the report.
 pub fn warnings(question: Question, findings: Findings) -> Text {
@@ -78,22 +71,21 @@ fn basis(findings: Findings) -> Text {
   riders =
     findings.solved.sum(solved => boardings(solved.repair.visits)).with_noun("rider", "riders")
   runs = findings.solved.size.with_noun("run", "runs")
-  if findings.doubted is some(all) {
-    changes = all.sum(doubted => doubted.budget).with_noun("change", "changes")
-    smallest = findings.riders(:smallest).with_commas()
-    largest = findings.riders(:largest).with_commas()
+  budgets = findings.solved.filter_map(solved => solved.doubted?.budget)
+  if not budgets.is_empty() {
+    changes = budgets.sum().with_noun("change", "changes")
+    smallest = findings.answer_without_doubt(:smallest).with_commas()
+    largest = findings.answer_without_doubt(:largest).with_commas()
     return "That allows for up to {changes} on {runs}.\n"
       + "Without doubt, it's {smallest} to {largest}, out of {riders}.\n"
   }
 
-  repaired = findings.solved.count(solved => solved.repair.changes > 0)
+  repaired = findings.solved.count(rests_on_repair)
   "That's out of {riders} on {runs}, {repaired} of them repaired.\n"
 }
 
-// With doubt, the answers already take in every smallest repair.
 fn other_repairs(findings: Findings) -> Text {
-  repaired = findings.solved.any(solved => solved.repair.changes > 0)
-  if not repaired or findings.doubted is not none { return "" }
+  if not findings.solved.any(rests_on_repair) { return "" }
   "Other repairs, just as small, may give other answers.\n"
 }
 
@@ -124,21 +116,23 @@ fn trips_heading(findings: Findings, goal: Goal) -> Text {
   "\n== Trips that give the {goal.name} answer, {findings.answer(goal).with_commas()} ==\n"
 }
 
-fn solved_table(question: Question, solved: Solved, goal: Goal) -> Text {
+fn tables(question: Question, solved: Solved, goal: Goal) -> Text {
+  if solved.doubted is some(doubted) { return doubted_tables(question, solved.run, doubted, goal) }
+
   bound = solved.bound(goal)
   run_heading(solved.run, riders_summary(solved.repair.visits, bound))
     + trip_table(question, solved.repair.visits, bound)
 }
 
 // With doubt, each table has its own counts, so their changes are listed above it.
-fn doubted_tables(question: Question, doubted: Doubted, goal: Goal) -> Text {
+fn doubted_tables(question: Question, run: Run, doubted: Doubted, goal: Goal) -> Text {
   found = doubted.extreme(goal)
   riders = riders_summary(found.repair.visits, found.bound)
   used = "{found.repair.changes.with_commas()} of {doubted.budget.with_noun("change", "changes")}"
-  changes = change_table(doubted.run.visits, found.repair.visits)
+  changes = change_table(run.visits, found.repair.visits)
   trips = trip_table(question, found.repair.visits, found.bound)
   gap = if changes.is_empty() or trips.is_empty() { "" } else { "\n" }
-  run_heading(doubted.run, "{riders}, using {used}") + changes + gap + trips
+  run_heading(run, "{riders}, using {used}") + changes + gap + trips
 }
 
 fn riders_summary(visits: [Visit], bound: Bound) -> Text {

@@ -2,23 +2,26 @@
 import ./allowance { Allowance, is_most_permitted, permits }
 import ./bounds { Bound, Goal, is_bound }
 import ./doubt_totals { is_doubted_range }
-import ./doubts { Doubted, widens_each }
+import ./doubts { Doubted, is_widened }
 import ./question { Question }
 import ./repair { Repair, is_smallest_change, needs_exactly }
 import ./runs { Run }
 import ./totals { is_range }
 import ./trips { is_balanced }
 
-pub data Solved { run: Run, repair: Repair, smallest: Bound, largest: Bound }
+// A run that was kept. Its bounds are for its repair, and `doubted` has the wider ones, if the
+// counts are doubted.
+pub data Solved {
+  run: Run,
+  repair: Repair,
+  smallest: Bound,
+  largest: Bound,
+  doubted: Doubted? = none,
+}
 
 pub data SetAside { run: Run, needed: Int, allowed: Int }
 
-// If the counts are doubted, `doubted` has the runs of `solved` again, in the same order.
-pub data Findings {
-  solved: List<Solved>,
-  set_aside: List<SetAside>,
-  doubted: List<Doubted>? = none,
-}
+pub data Findings { solved: List<Solved>, set_aside: List<SetAside> }
 
 pub fn Solved.bound(self, goal: Goal) -> read Bound {
   match goal {
@@ -27,13 +30,19 @@ pub fn Solved.bound(self, goal: Goal) -> read Bound {
   }
 }
 
-// The answer without doubt.
-pub fn Findings.riders(self, goal: Goal) -> Int { @solved.sum(each => each.bound(goal).riders) }
+// The run's own part of an answer, allowing for any doubt.
+pub fn Solved.answer(self, goal: Goal) -> Int {
+  if @doubted is some(wider) { wider.extreme(goal).bound.riders } else { @bound(goal).riders }
+}
 
 pub fn Findings.answer(self, goal: Goal) -> Int {
-  claim if @doubted is none { result == @riders(goal) }
+  claim if @solved.all(each => each.doubted is none) { result == @answer_without_doubt(goal) }
 
-  if @doubted is some(all) { doubts.riders(all, goal) } else { @riders(goal) }
+  @solved.sum(each => each.answer(goal))
+}
+
+pub fn Findings.answer_without_doubt(self, goal: Goal) -> Int {
+  @solved.sum(each => each.bound(goal).riders)
 }
 
 spec fn calls_at(kept: [Solved], stop: Text) -> Bool {
@@ -77,7 +86,12 @@ pub fn study(
   allowance: Allowance,
   doubt: Allowance? = none,
 ) -> Findings {
-  claim is_range(result, question, result.riders(:smallest), result.riders(:largest))
+  claim is_range(
+    result,
+    question,
+    result.answer_without_doubt(:smallest),
+    result.answer_without_doubt(:largest),
+  )
 
   // The totals take in each run that's within the allowance, once, and no other.
   claim result.solved.map(solved => solved.run) == all.filter(run => is_within(allowance, run))
@@ -106,15 +120,14 @@ pub fn study(
   claim if allowance == :share(100) { result.set_aside.is_empty() }
 
   // Doubt widens each run that's kept, and only if it was asked for.
-  claim (result.doubted is none) == (doubt is none)
-  claim if doubt is some(limit) and result.doubted is some(doubted) {
-    widens_each(result.solved, question, limit, doubted)
-      and is_doubted_range(doubted, question, result.answer(:smallest), result.answer(:largest))
+  claim every solved in result.solved { is_widened(solved, question, doubt) }
+  claim if doubt is not none {
+    is_doubted_range(result.solved, question, result.answer(:smallest), result.answer(:largest))
   }
 
   // The range always includes the range without doubt.
-  claim result.answer(:smallest) <= result.riders(:smallest)
-  claim result.answer(:largest) >= result.riders(:largest)
+  claim result.answer(:smallest) <= result.answer_without_doubt(:smallest)
+  claim result.answer(:largest) >= result.answer_without_doubt(:largest)
 
   var findings = Findings { solved: [], set_aside: [] }
   for at, run in all {
@@ -130,19 +143,24 @@ pub fn study(
     if repaired.changes > allowed {
       findings.set_aside.push(SetAside { run, needed: repaired.changes, allowed })
     } else {
-      smallest = bounds.bound(repaired.visits, question, :smallest)
-      largest = bounds.bound(repaired.visits, question, :largest)
-      findings.solved.push(Solved { run, repair: repaired, smallest, largest })
+      findings.solved.push(solve(run, repaired, question, doubt))
     }
   }
 
-  if doubt is some(limit) {
-    doubted = doubts.widen_each(findings.solved, question, limit)
-    proof doubt_totals.extremes_add_up(doubted, question)
-    proof doubt_totals.includes_usual_range(findings.solved, question, limit, doubted)
-    findings.doubted = doubted
-  }
-
+  proof doubt_totals.extremes_add_up(findings.solved, question, doubt)
+  proof doubt_totals.includes_usual_range(findings.solved, question, doubt)
   proof totals.bounds_add_up(findings, question)
   findings
+}
+
+fn solve(run: Run, take repaired: Repair, question: Question, doubt: Allowance?) -> Solved {
+  proved require is_smallest_change(run.visits, repaired)
+  claim result.run == run and result.repair == repaired
+  claim is_solved(result, question) and is_widened(result, question, doubt)
+
+  smallest = bounds.bound(repaired.visits, question, :smallest)
+  largest = bounds.bound(repaired.visits, question, :largest)
+  var solved = Solved { run, repair: repaired, smallest, largest }
+  if doubt is some(limit) { solved.doubted = doubts.widen(solved, question, limit) }
+  solved
 }

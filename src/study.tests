@@ -16,8 +16,8 @@ test "any counts get answers, within what was counted" (
   findings = study([Run { id: RunId { name: "1" }, visits }], question, :share(100))
 
   expect findings.set_aside.is_empty()
-  expect 0 <= findings.riders(:smallest) <= findings.riders(:largest)
-  expect findings.riders(:largest)
+  expect 0 <= findings.answer_without_doubt(:smallest) <= findings.answer_without_doubt(:largest)
+  expect findings.answer_without_doubt(:largest)
     <= min(visits.sum(visit => visit.on), visits.sum(visit => visit.off))
 }
 
@@ -27,7 +27,7 @@ fn doubting(all: [List<Visit>], allowance: Allowance, doubt: Allowance) -> List<
   question = Question { from: names([:a]), to: names([:c]) }
   findings =
     study(all.map(visits => Run { id: RunId { name: "1" }, visits }), question, allowance, doubt)
-  findings.doubted else panic("the counts were doubted")
+  findings.solved.map(solved => solved.doubted else panic("the counts were doubted"))
 }
 
 test "a budget is what the doubt gives or the run needs, whatever the allowance" {
