@@ -3,6 +3,7 @@ import ./runs { Count, Visit }
 
 // With so few stops, a generated run often loops.
 pub type Stop = a | b | c | d | e
+pub type Stops = List<Stop> where 1 <= it.size <= 4
 pub type Few = Int where 0 <= it <= 2
 pub type SmallRun = List<(Stop, Few, Few)> where it.size <= 5
 
