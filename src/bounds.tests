@@ -1,13 +1,5 @@
-import ./model { Rider, Stop, route }
+import ./model { Rider, SmallPrice, Stop, ask, chosen_stops, route }
 import ./repair
-
-// Each letter is a stop.
-fn ask(from: Str, to: Str) -> Question {
-  Question {
-    from: Set.of(from.char_list().map(c => "{c}")),
-    to: Set.of(to.char_list().map(c => "{c}")),
-  }
-}
 
 fn range(visits: [Visit], question: Question) -> (Int, Int) {
   (bound(visits, question, :smallest).riders, bound(visits, question, :largest).riders)
@@ -72,25 +64,21 @@ test "the bounds are the extremes of every possible story" (
     visits[max(a, b)].off += 1
   }
 
-  from = Stop.all.filter(stop => is_from[Int(stop)]).map(stop => stop.name).join("")
-  to = Stop.all.filter(stop => is_to[Int(stop)]).map(stop => stop.name).join("")
-  answers = (model.every_story(visits) + [truth]).map(story => story.count(rider => {
-    start = visits[rider.from].stop
-    end = visits[rider.to].stop
-    (from.contains(start) and to.contains(end))
-      or (both_ways and from.contains(end) and to.contains(start))
-  }))
+  question = model.question_of(chosen_stops(is_from), chosen_stops(is_to), both_ways)
+  stories = model.every_story(visits) + [truth]
+  answers = stories.map(story => model.answer_for(question, visits, story))
 
-  (smallest, largest) = range(visits, Question { ..ask(from, to), both_ways })
+  (smallest, largest) = range(visits, question)
   expect answers.min() == smallest and answers.max() == largest
   expect repair.repair(visits).changes == 0
 }
 
-test "no prices vouch for a bound that another table beats" (a: [Small; 4], b: [Small; 4]) {
+test "no prices vouch for a bound that another table beats" (
+  a: [SmallPrice; 4],
+  b: [SmallPrice; 4],
+) {
   run = route("abcd", [2, 1, 0, 0], [0, 0, 2, 1])
   evidence = List.filled_by(4, at => Price { on: a[at], off: b[at] })
   expect not rules_out_better(evidence, run, ask("a", "c"), :smallest, 2)
   expect not rules_out_better(evidence, run, ask("a", "c"), :largest, 1)
 }
-
-type Small = Int where -2 <= it <= 2

@@ -1,13 +1,5 @@
-import ./model { Few, Stop, route }
+import ./model { TinyRun, ask, chosen_stops, route }
 import ./runs { max_count }
-
-// Each letter is a stop.
-fn ask(from: Str, to: Str) -> Question {
-  Question {
-    from: Set.of(from.char_list().map(c => "{c}")),
-    to: Set.of(to.char_list().map(c => "{c}")),
-  }
-}
 
 fn range(counted: [Visit], budget: Int, question: Question) -> (Int, Int) {
   (
@@ -49,7 +41,6 @@ test "no count is raised past the limit, even by a budget that's too large for 3
   }
 }
 
-type TinyRun = List<(Stop, Few, Few)> where it.size <= 4
 type Slack = Int where 0 <= it <= 3
 
 test "it's the best story of any counts in the budget, by riders asked, changes and riders in all" (
@@ -61,22 +52,16 @@ test "it's the best story of any counts in the budget, by riders asked, changes 
 ) {
   counted = model.visits_of(run)
   budget = repair.repair(counted).changes + slack
+  question = model.question_of(chosen_stops(is_from), chosen_stops(is_to), both_ways)
   var outcomes = List<(Int, Int, Int)>()
   for (visits, changes) in model.balanced_within(counted, budget) {
     for story in model.every_story(visits) {
-      asked = story.count(rider => {
-        (start, end) = (Int(run[rider.from].0), Int(run[rider.to].0))
-        (is_from[start] and is_to[end]) or (both_ways and is_from[end] and is_to[start])
-      })
-
-      outcomes.push((asked, changes, story.size))
+      outcomes.push((model.answer_for(question, visits, story), changes, story.size))
     }
   }
 
-  from = Stop.all.filter(stop => is_from[Int(stop)]).map(stop => stop.name).join("")
-  to = Stop.all.filter(stop => is_to[Int(stop)]).map(stop => stop.name).join("")
   for (goal, sign) in [(Goal.smallest, 1), (Goal.largest, -1)] {
-    found = extreme(counted, budget, Question { ..ask(from, to), both_ways }, goal)
+    found = extreme(counted, budget, question, goal)
     expect outcomes.min_by(((asked, changes, riders)) => (sign * asked, changes, riders))
       == (found.bound.riders, found.repair.changes, found.repair.visits.sum(visit => visit.on))
   }

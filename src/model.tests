@@ -1,11 +1,13 @@
 // A slow, plain reading of the spec, which tries every way that the riders could have traveled.
+import ./question { Question }
 import ./runs { Count, Visit }
 
 // With so few stops, a generated run often loops.
 pub type Stop = a | b | c | d | e
 pub type Stops = List<Stop> where 1 <= it.size <= 4
 pub type Few = Int where 0 <= it <= 2
-pub type SmallRun = List<(Stop, Few, Few)> where it.size <= 5
+pub type TinyRun = List<(Stop, Few, Few)> where it.size <= 4
+pub type SmallPrice = Int where -2 <= it <= 2
 
 pub fn visits_of(run: [(Stop, Few, Few)]) -> List<Visit> {
   run.map(((stop, on, off)) => Visit { stop: stop.name, on, off })
@@ -18,6 +20,35 @@ pub fn route(stops: Str, ons: [Count], offs: [Count]) -> List<Visit> {
 
 // The visits at which one person got on and off.
 pub data Rider { from: Int, to: Int }
+
+// Builds a question from one letter for each stop.
+pub fn ask(from: Str, to: Str) -> Question {
+  Question {
+    from: Set.of(from.char_list().map(c => "{c}")),
+    to: Set.of(to.char_list().map(c => "{c}")),
+  }
+}
+
+pub fn question_of(from: [Stop], to: [Stop], both_ways: Bool) -> Question {
+  Question { ..ask(letters_of(from), letters_of(to)), both_ways }
+}
+
+fn letters_of(stops: [Stop]) -> Text { stops.map(stop => stop.name).join("") }
+
+pub fn chosen_stops(is_chosen: [Bool; 5]) -> List<Stop> {
+  Stop.all.filter(stop => is_chosen[Int(stop)])
+}
+
+// This mustn't call Question.covers, which it's here to check.
+pub fn is_asked_about(question: Question, visits: [Visit], rider: Rider) -> Bool {
+  (start, end) = (visits[rider.from].stop, visits[rider.to].stop)
+  (question.from.has(start) and question.to.has(end))
+    or (question.both_ways and question.from.has(end) and question.to.has(start))
+}
+
+pub fn answer_for(question: Question, visits: [Visit], story: [Rider]) -> Int {
+  story.count(rider => is_asked_about(question, visits, rider))
+}
 
 // Returns every way to give each boarding rider an alighting of their own, with none left over.
 pub fn every_story(visits: [Visit]) -> List<List<Rider>> {

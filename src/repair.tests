@@ -1,4 +1,4 @@
-import ./model { Few, Stop, route }
+import ./model { SmallPrice, Stop, TinyRun, route }
 import ./runs
 
 test "a balanced run is left alone" {
@@ -35,8 +35,6 @@ test "the largest counts are repaired" {
   )
   expect repair(run).changes == 3 * most - 1
 }
-
-type TinyRun = List<(Stop, Few, Few)> where it.size <= 4
 
 test "of all the nearest balanced runs, it's the one that adds nobody and keeps early counts" (
   run: TinyRun,
@@ -80,9 +78,10 @@ test "a tie among the largest counts keeps the earlier one" {
     == route("abc", [most, 0, 0], [0, most - 1, 1])
 }
 
-type Small = Int where -2 <= it <= 2
-
-test "no prices vouch for a repair that's larger than it need be" (a: [Small; 3], b: [Small; 3]) {
+test "no prices vouch for a repair that's larger than it need be" (
+  a: [SmallPrice; 3],
+  b: [SmallPrice; 3],
+) {
   evidence = List.filled_by(3, at => Price { on: a[at], off: b[at] })
   expect not rules_out_fewer(evidence, route("abc", [2, 1, 0], [0, 1, 1]), each(2..6))
 }

@@ -1,13 +1,11 @@
 import csv
-import ./model { route }
-import ./question { Question }
+import ./model { ask, route }
 import ./runs { Run }
 
 // Nobody gets off on the way, so each run's riders are also both of its answers.
 fn written(all: [(RunId, Int)]) -> Text {
   counted = all.map(((id, riders)) => Run { id, visits: route("ab", [riders, 0], [0, riders]) })
-  question = Question { from: Set.of(["a"]), to: Set.of(["b"]), both_ways: false }
-  write(study.study(counted, question, :share(100)))
+  write(study.study(counted, ask("a", "b"), :share(100)))
 }
 
 test "a name or a date is quoted only for a comma or a double quote" {

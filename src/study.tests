@@ -1,4 +1,4 @@
-import ./model { Stop, route }
+import ./model { Rider, Stop, ask, route }
 import ./runs { Count, RunId, Visit }
 
 type Counts = List<(Stop, Count, Count)> where it.size <= 40
@@ -12,7 +12,7 @@ test "any counts get answers, within what was counted" (
   both_ways: Bool,
 ) {
   visits = counts.map(((stop, on, off)) => Visit { stop: stop.name, on, off })
-  question = Question { from: names(from), to: names(to), both_ways }
+  question = model.question_of(from, to, both_ways)
   findings = study([Run { id: RunId { name: "1" }, visits }], question, :share(100))
 
   expect findings.set_aside.is_empty()
@@ -21,10 +21,8 @@ test "any counts get answers, within what was counted" (
     <= min(visits.sum(visit => visit.on), visits.sum(visit => visit.off))
 }
 
-fn names(stops: [Stop]) -> Set<Text> { Set.of(stops.map(stop => "{stop.name}")) }
-
 fn doubting(all: [List<Visit>], allowance: Allowance, doubt: Allowance) -> List<Doubted> {
-  question = Question { from: names([:a]), to: names([:c]) }
+  question = ask("a", "c")
   findings =
     study(all.map(visits => Run { id: RunId { name: "1" }, visits }), question, allowance, doubt)
   findings.solved.map(solved => solved.doubted else panic("the counts were doubted"))
@@ -65,6 +63,7 @@ test "a truth that's within the budget is in the range, and more doubt only wide
   both_ways: Bool,
   more: Count,
 ) {
+  question = model.question_of(from, to, both_ways)
   var actual = stops.map(stop => Visit { stop: stop.name, on: 0, off: 0 }), truth = 0
   for (a, b, riders) in parties {
     start = min(a % stops.size, b % stops.size)
@@ -72,10 +71,7 @@ test "a truth that's within the budget is in the range, and more doubt only wide
     if stops[start] == stops[end] { continue }
     actual[start].on += riders
     actual[end].off += riders
-    if (from.has(stops[start]) and to.has(stops[end]))
-        or (both_ways and to.has(stops[start]) and from.has(stops[end])) {
-      truth += riders
-    }
+    if model.is_asked_about(question, actual, Rider { from: start, to: end }) { truth += riders }
   }
 
   var visits = actual
@@ -90,7 +86,6 @@ test "a truth that's within the budget is in the range, and more doubt only wide
   }
 
   all = [Run { id: RunId { name: "1" }, visits }]
-  question = Question { from: names(from), to: names(to), both_ways }
   var narrower = study(all, question, :share(100))
   for limit in [0, wrong_by, wrong_by + more] {
     wider = study(all, question, :share(100), Allowance.changes(limit))

@@ -1,7 +1,59 @@
 // Holds what the command prints for generated runs against the slow model.
-import server/scenarios { run_command, write_file }
+import server/scenarios { CommandResult, run_command, write_file }
 import /src/main { csv_of, with_tool }
 import /src/model { Few, Stop, Stops }
+import /src/question { Question }
+import /src/runs { Visit }
+
+// A run, and the model's repair of it. `size` is all that it counted, and `needed` is in changes.
+data ModelRun { name: Text, visits: List<Visit>, repaired: List<Visit>, size: Int, needed: Int }
+
+fn ModelRun.new(number: Int, counted: [(Stop, Few, Few)]) -> ModelRun {
+  visits = model.visits_of(counted)
+  repaired = model.first_come_first_kept(visits)
+  size = visits.sum(visit => visit.on + visit.off)
+  needed = size - repaired.sum(visit => visit.on + visit.off)
+  ModelRun { name: "r{number}", visits, repaired, size, needed }
+}
+
+// The columns are run, stop, on, off, and one that can serve as a sequence.
+fn ModelRun.rows(self) -> Text {
+  var rows = ""
+  for at, visit in @visits {
+    rows.add("{@name},{visit.stop},{visit.on},{visit.off},{at}\n")
+  }
+
+  rows
+}
+
+fn ModelRun.has_doubled_row(self) -> Bool {
+  any at, visit in @visits { @visits.get(at - 1) == visit and visit.on + visit.off > 0 }
+}
+
+// The answers for the runs kept so far. Each sheet starts with an empty run, which is always kept.
+type Expected { smallest: Int = 0, largest: Int = 0, csv_rows: List<Text> = ["empty,,0,0,0"] }
+
+// Takes in a run, whose true counts may be any of those that are `allowed`.
+fn Expected.keep(edit self, run: ModelRun, allowed: [List<Visit>], question: Question) {
+  stories = allowed.flat_map(visits => model.every_story(visits))
+  answers = stories.map(story => model.answer_for(question, run.visits, story))
+  least = answers.min() else panic("the allowed counts have a story")
+  most = answers.max() else panic("the allowed counts have a story")
+  @smallest += least
+  @largest += most
+  @csv_rows.push("{run.name},,{run.repaired.sum(visit => visit.on)},{least},{most}")
+}
+
+// Runs the command for its report and for its CSV, and returns both once their answers are checked.
+fn Expected.check(self, command: Str, sheet: Str) -> (CommandResult, CommandResult) {
+  report = run_command(command, input: sheet)
+  expect report.exit_code == 0
+  expect report.stdout.contains("Smallest possible: {@smallest}\nLargest possible:  {@largest}\n")
+
+  as_csv = run_command("{command} --csv", input: sheet)
+  expect as_csv.exit_code == 0 and as_csv.stdout == csv_of(@csv_rows)
+  (report, as_csv)
+}
 
 type Day = List<[(Stop, Few, Few); 5]> where 1 <= it.size <= 4
 type WholePercent = Int where 0 <= it <= 100
@@ -14,38 +66,23 @@ test "the answers, their warning and the runs set aside are the model's" (
   strictness: WholePercent,
 ) with scenarios {
   percent = 100 - strictness
+  question = model.question_of(from, to, both_ways)
 
-  // This run is always kept, and makes every stop known.
+  // The empty run makes every stop known.
   var sheet = Stop.all.map(stop => "empty,{stop.name},0,0,{Int(stop)}\n").join("")
   var last_column = "note"  // It's only a sequence if a doubled row needs one.
-  var smallest = 0, largest = 0, set_aside = List<Text>(), rests_on_repair = false
-  var csv_rows: List<Text> = ["empty,,0,0,0"]
+  var expected = Expected {}, set_aside = List<Text>(), rests_on_repair = false
   for number, counted in day {
-    visits = model.visits_of(counted)
-    for at, visit in visits {
-      sheet.add("r{number},{visit.stop},{visit.on},{visit.off},{at}\n")
-      if visits.get(at - 1) == visit and visit.on + visit.off > 0 { last_column = "sequence" }
-    }
-
-    repaired = model.first_come_first_kept(visits)
-    size = visits.sum(visit => visit.on + visit.off)
-    needed = size - repaired.sum(visit => visit.on + visit.off)
-    if needed * 100 > percent * size {
-      set_aside.push("r{number} {needed} {percent * size / 100}")
+    run = ModelRun(number, counted)
+    sheet.add(run.rows())
+    if run.has_doubled_row() { last_column = "sequence" }
+    if run.needed * 100 > percent * run.size {
+      set_aside.push("{run.name} {run.needed} {percent * run.size / 100}")
       continue
     }
 
-    if model.every_story(visits).is_empty() { rests_on_repair = true }
-    answers = model.every_story(repaired).map(story => story.count(rider => {
-      (start, end) = (counted[rider.from].0, counted[rider.to].0)
-      (from.has(start) and to.has(end)) or (both_ways and from.has(end) and to.has(start))
-    }))
-
-    least = answers.min() else panic("a repaired run has a story")
-    most = answers.max() else panic("a repaired run has a story")
-    smallest += least
-    largest += most
-    csv_rows.push("r{number},,{repaired.sum(visit => visit.on)},{least},{most}")
+    if model.every_story(run.visits).is_empty() { rests_on_repair = true }
+    expected.keep(run, [run.repaired], question)
   }
 
   members = from.map(stop => "here,{stop.name}\n") + to.map(stop => "there,{stop.name}\n")
@@ -53,16 +90,11 @@ test "the answers, their warning and the runs set aside are the model's" (
   with_tool(() => {
     write_file("ends.csv", "group,stop\n" + members.join(""))
     command = "- --groups ends.csv --from here --to there --max-repair {percent}%{direction}"
-    input = "run,stop,on,off,{last_column}\n{sheet}"
-    outcome = run_command(command, input: input)
-    expect outcome.exit_code == 0
-    expect outcome.stdout.contains("Smallest possible: {smallest}\nLargest possible:  {largest}\n")
+    (outcome, as_csv) = expected.check(command, "run,stop,on,off,{last_column}\n{sheet}")
     expect outcome.stdout.contains("repaired.\nOther repairs, just as small") == rests_on_repair
     rows = outcome.stdout.lines().filter(line => line.starts_with("r"))
     expect rows.map(row => row.words().list().join(" ")) == set_aside
 
-    as_csv = run_command("{command} --csv", input: input)
-    expect as_csv.exit_code == 0 and as_csv.stdout == csv_of(csv_rows)
     expect as_csv.stderr.contains("Other repairs, just as small") == rests_on_repair
     expect as_csv.stderr.lines().filter(line => line.starts_with("r")) == rows
     expect as_csv.stderr.is_empty() == (set_aside.is_empty() and not rests_on_repair)
@@ -81,39 +113,23 @@ test "with doubt, the answers and the budgets are the model's" (
   doubt: Slack,
   is_share: Bool,
 ) with scenarios {
-  // This run is always kept. The last is always set aside, and makes every stop known.
-  var sheet = "run,sequence,stop,on,off\nempty,0,depot,0,0\n"
-  var smallest = 0, largest = 0, budgets = if is_share { 0 } else { doubt }, kept = 1
-  var csv_rows: List<Text> = ["empty,,0,0,0"]
+  question = model.question_of(from, to, both_ways)
+  var sheet = "run,stop,on,off,sequence\nempty,depot,0,0,0\n"
+  var expected = Expected {}, budgets = if is_share { 0 } else { doubt }, kept = 1
   for number, counted in day {
-    visits = model.visits_of(counted)
-    for at, visit in visits {
-      sheet.add("r{number},{at},{visit.stop},{visit.on},{visit.off}\n")
-    }
+    run = ModelRun(number, counted)
+    sheet.add(run.rows())
+    if run.needed > max_repair { continue }
 
-    size = visits.sum(visit => visit.on + visit.off)
-    repaired = model.first_come_first_kept(visits)
-    needed = size - repaired.sum(visit => visit.on + visit.off)
-    if needed > max_repair { continue }
-
-    budget = max(if is_share { size * doubt / 10 } else { doubt }, needed)
-    stories =
-      model.balanced_within(visits, budget).flat_map(((balanced, _)) => model.every_story(balanced))
-    answers = stories.map(story => story.count(rider => {
-      (start, end) = (counted[rider.from].0, counted[rider.to].0)
-      (from.has(start) and to.has(end)) or (both_ways and from.has(end) and to.has(start))
-    }))
-
-    least = answers.min() else panic("a budget is enough to balance its run")
-    most = answers.max() else panic("a budget is enough to balance its run")
-    smallest += least
-    largest += most
-    csv_rows.push("r{number},,{repaired.sum(visit => visit.on)},{least},{most}")
+    budget = max(if is_share { run.size * doubt / 10 } else { doubt }, run.needed)
+    allowed = model.balanced_within(run.visits, budget).map(((balanced, _)) => balanced)
+    expected.keep(run, allowed, question)
     budgets += budget
     kept += 1
   }
 
-  for stop in Stop.all { sheet.add("last,{Int(stop)},{stop.name},2,0\n") }
+  // This run is always set aside, and makes every stop known.
+  for stop in Stop.all { sheet.add("last,{stop.name},2,0,{Int(stop)}\n") }
 
   ends = from.map(stop => "--from {stop.name}") + to.map(stop => "--to {stop.name}")
   direction = if both_ways { " --both-ways" } else { "" }
@@ -126,17 +142,14 @@ test "with doubt, the answers and the budgets are the model's" (
       .split_text("\n\n")
       .list()[1..3]
       .flat_map(text => text.words().filter_map(word => word.to_int()))
-    outcome = run_command("{command} --doubt {limit}", input: sheet)
-    expect outcome.exit_code == 0 and not outcome.stdout.contains("Repairs")
+    (outcome, _) = expected.check("{command} --doubt {limit}", sheet)
+    expect not outcome.stdout.contains("Repairs")
     expect outcome.stdout.contains("""
-      Smallest possible: {smallest}
-      Largest possible:  {largest}
+      Smallest possible: {expected.smallest}
+      Largest possible:  {expected.largest}
 
       That allows for up to {changes} on {kept.with_noun("run", "runs")}.
       Without doubt, it's {usual[0]} to {usual[1]}, out of {usual[2].with_noun("rider", "riders")}.
       """)
-
-    as_csv = run_command("{command} --doubt {limit} --csv", input: sheet)
-    expect as_csv.exit_code == 0 and as_csv.stdout == csv_of(csv_rows)
   })
 }
