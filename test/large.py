@@ -10,18 +10,35 @@ from fractions import Fraction
 rng = random.Random(1)
 
 
-def simulate(stops, trips, party, miscounts):
-    """Returns a run's counts, keyed by (visit, "on" or "off"), after that many slips of 1."""
-    counts = Counter()
+def draw_trips(stops, trips, party):
+    """Yields (start, end, riders) for up to that many trips, leaving out the impossible ones."""
     for _ in range(trips):
         start, end = sorted(rng.sample(range(len(stops)), 2))
         riders = rng.randint(1, party)
         if stops[start] != stops[end]:
-            counts[start, "on"] += riders
-            counts[end, "off"] += riders
+            yield start, end, riders
+
+
+def simulate(stops, trips, party, miscounts):
+    """Returns a run's counts, keyed by (visit, "on" or "off"), after that many slips of 1."""
+    counts = Counter()
+    for start, end, riders in draw_trips(stops, trips, party):
+        counts[start, "on"] += riders
+        counts[end, "off"] += riders
     for _ in range(miscounts):
         counts[rng.randrange(len(stops)), rng.choice(["on", "off"])] += 1
     return counts
+
+
+def miscount(stops, trips, party, pairs):
+    """Returns counts with 2% missed and 2% doubled, how wrong they are, and the true answer."""
+    actual, counts, asked = Counter(), Counter(), 0
+    for start, end, riders in draw_trips(stops, trips, party):
+        asked += riders * ((stops[start], stops[end]) in pairs)
+        for door in [(start, "on"), (end, "off")]:
+            actual[door] += riders
+            counts[door] += riders * rng.choices([0, 1, 2], [2, 96, 2])[0]
+    return counts, sum(abs(actual[door] - counts[door]) for door in actual), asked
 
 
 def numbers(text):
@@ -65,16 +82,52 @@ def name_groups(origins, destinations):
     return options
 
 
-def report_on(rows, command):
-    """An out-and-back run may have two equal rows where it turns, and those need a sequence."""
+def set_up(routes, ends, both_ways=False):
+    """Returns each run's stops by its name, and the pairs of stops that are asked about."""
+    pairs = {(origin, destination) for origin in ends[0] for destination in ends[1]}
+    if both_ways:
+        pairs |= {(destination, origin) for origin, destination in pairs}
+    return {f"r{n}": stops for n, stops in enumerate(routes)}, pairs
+
+
+def report_on(stops_of, counts, options):
+    """Runs the program on these counts, and returns the sections of its report."""
+    command = [os.environ["PROGRAM"], "-"] + options
+    rows = [
+        f"{name},{stop},{counts[name][at, 'on']},{counts[name][at, 'off']}\n"
+        for name, stops in stops_of.items()
+        for at, stop in enumerate(stops)
+    ]
     sheet = "run,stop,on,off\n" + "".join(rows)
+
+    # An out-and-back run may have two equal rows where it turns, and those need a sequence.
     doubled = [n for n, (a, b) in enumerate(zip(rows, rows[1:]), 3) if a == b and ",0,0" not in b]
     if doubled:
         refusal = subprocess.run(command, input=sheet, capture_output=True, text=True)
         assert (refusal.returncode, refusal.stdout) == (2, "")
         assert f"line {doubled[0]}: this row repeats" in refusal.stderr, refusal.stderr
         sheet = "sequence,run,stop,on,off\n" + "".join(f"{n},{row}" for n, row in enumerate(rows))
-    return subprocess.check_output(command, input=sheet, text=True)
+    return subprocess.check_output(command, input=sheet, text=True).split("\n== ")
+
+
+def apply_changes(rows, stops, counts):
+    """Returns the counts as a table of changes leaves them, and how many changes that took."""
+    changed, changes = counts.copy(), 0
+    for number, stop, kind, before, after in rows:
+        at, before, after = int(number) - 1, int(before), int(after)
+        assert stop == stops[at] and changed[at, kind] == before, (at, kind)
+        assert 0 <= after <= 1_000_000_000 and after != before, (at, kind)
+        changed[at, kind] = after
+        changes += abs(after - before)
+    return changed, changes
+
+
+def tables_behind(answer, section, names):
+    """Returns a section's blocks, once it's seen to have this answer and a block for each run."""
+    tables = list(blocks(section))
+    assert [name for name, _, _ in tables] == list(names)
+    assert [answer] == numbers(section.splitlines()[0])
+    return tables
 
 
 def check_table(table, stops, counts, pairs, asked, aboard):
@@ -91,29 +144,15 @@ def check_table(table, stops, counts, pairs, asked, aboard):
     assert aboard == total(recounted, "on"), aboard
 
 
-def sheet_rows(stops_of, counts):
-    return [
-        f"{name},{stop},{counts[name][at, 'on']},{counts[name][at, 'off']}\n"
-        for name, stops in stops_of.items()
-        for at, stop in enumerate(stops)
-    ]
-
-
 def audit(routes, ends, trips, party, slips, allowance, naming=name_stops, both_ways=False):
     """Gives each run up to `slips` miscounts, and returns how many runs were set aside."""
-    miscounts = {f"r{n}": rng.randint(0, slips) for n in range(len(routes))}
-    stops_of = dict(zip(miscounts, routes))
+    stops_of, pairs = set_up(routes, ends, both_ways)
+    miscounts = {name: rng.randint(0, slips) for name in stops_of}
     counts = {name: simulate(stops_of[name], trips, party, miscounts[name]) for name in stops_of}
     allowed = {name: most_changes(allowance, counts[name]) for name in counts}
-    rows = sheet_rows(stops_of, counts)
-    origins, destinations = ends
-    pairs = {(origin, destination) for origin in origins for destination in destinations}
-    command = [os.environ["PROGRAM"], "-", "--max-repair", allowance] + naming(*ends)
-    if both_ways:
-        pairs |= {(destination, origin) for origin, destination in pairs}
-        command.append("--both-ways")
+    options = ["--max-repair", allowance] + naming(*ends) + (["--both-ways"] if both_ways else [])
 
-    summary, *rest = report_on(rows, command).split("\n== ")
+    summary, *rest = report_on(stops_of, counts, options)
     sections = {section.split(" ")[0]: section for section in rest[:-2]}
     heading, answers, coverage = summary.split("\n\n")
     listed = re.match(r"Riders from (.*)\n +to (.*)", heading).groups()
@@ -136,19 +175,14 @@ def audit(routes, ends, trips, party, slips, allowance, naming=name_stops, both_
     for name, [changes], repairs in repaired:
         assert 0 < changes <= min(allowed[name], miscounts[name]), name
         assert all(int(row[3]) > int(row[4]) for row in repairs), name
-        assert changes == sum(int(row[3]) - int(row[4]) for row in repairs), name
-        for number, stop, kind, before, after in repairs:
-            at = int(number) - 1
-            assert stop == stops_of[name][at] and counts[name][at, kind] == int(before), name
-            counts[name][at, kind] = int(after)
+        counts[name], listed_changes = apply_changes(repairs, stops_of[name], counts[name])
+        assert changes == listed_changes, name
 
     all_riders = sum(total(run, "on") for run in counts.values())
     assert numbers(coverage) == [all_riders, len(counts), len(repaired)], coverage
 
     for answer, section in zip(answers, rest[-2:]):
-        tables = list(blocks(section))
-        assert [name for name, _, _ in tables] == list(counts)
-        assert [answer] == numbers(section.splitlines()[0])
+        tables = tables_behind(answer, section, counts)
         assert answer == sum(asked for _, [asked, _], _ in tables)
         for name, [asked, aboard], table in tables:
             check_table(table, stops_of[name], counts[name], pairs, asked, aboard)
@@ -156,37 +190,21 @@ def audit(routes, ends, trips, party, slips, allowance, naming=name_stops, both_
     return len(routes) - len(counts)
 
 
-def miscount(stops, trips, party, pairs):
-    """Returns counts with 2% missed and 2% doubled, how wrong they are, and the true answer."""
-    actual, counts, asked = Counter(), Counter(), 0
-    for _ in range(trips):
-        start, end = sorted(rng.sample(range(len(stops)), 2))
-        riders = rng.randint(1, party)
-        if stops[start] != stops[end]:
-            asked += riders * ((stops[start], stops[end]) in pairs)
-            for door in [(start, "on"), (end, "off")]:
-                actual[door] += riders
-                counts[door] += riders * rng.choices([0, 1, 2], [2, 96, 2])[0]
-    return counts, sum(abs(actual[door] - counts[door]) for door in actual), asked
-
-
 def audit_doubt(routes, ends, trips, party, limits):
     """Each limit must give every run more than the last. Returns how many took in the truth."""
-    pairs = {(origin, destination) for origin in ends[0] for destination in ends[1]}
-    stops_of = {f"r{n}": stops for n, stops in enumerate(routes)}
+    stops_of, pairs = set_up(routes, ends)
     counts, wrong_by, truth = {}, {}, {}
     for name, stops in stops_of.items():
         counts[name], wrong_by[name], truth[name] = miscount(stops, trips, party, pairs)
-    rows = sheet_rows(stops_of, counts)
-    command = [os.environ["PROGRAM"], "-"] + name_stops(*ends)
+    options = name_stops(*ends)
 
-    summary, repairs, *_ = report_on(rows, command).split("\n== ")
+    summary, repairs, *_ = report_on(stops_of, counts, options)
     needed = Counter({name: changes for name, [changes], _ in blocks(repairs)})
     usual = numbers(summary.split("\n\n", 1)[1])[:3]
     narrower, covering = usual[:2], 0
     for limit in limits:
         budgets = {name: max(most_changes(limit, counts[name]), needed[name]) for name in counts}
-        summary, *sections = report_on(rows, command + ["--doubt", limit]).split("\n== ")
+        summary, *sections = report_on(stops_of, counts, options + ["--doubt", limit])
         smallest, largest, *basis = numbers(summary.split("\n\n", 1)[1])
         assert basis == [sum(budgets.values()), len(routes)] + usual, summary
         assert smallest <= narrower[0] and narrower[1] <= largest, summary
@@ -197,20 +215,12 @@ def audit_doubt(routes, ends, trips, party, limits):
 
         assert len(sections) == 2
         for answer, section in zip(narrower, sections):
-            tables = list(blocks(section))
-            assert [name for name, _, _ in tables] == list(counts)
-            assert [answer] == numbers(section.splitlines()[0])
-            for name, [*riders, used, budget], lines in tables:
+            for name, [*riders, used, budget], lines in tables_behind(answer, section, counts):
                 asked, aboard = riders or [0, 0]
                 changes = [row for row in lines if row[2:3] in (["on"], ["off"])]
                 table = lines[len(changes) + 2 :] if changes else lines
-                changed = counts[name].copy()
-                for number, stop, kind, before, after in changes:
-                    at = int(number) - 1
-                    assert stop == stops_of[name][at] and changed[at, kind] == int(before), name
-                    assert 0 <= int(after) <= 1_000_000_000 and after != before, name
-                    changed[at, kind] = int(after)
-                assert used == sum(abs(int(row[3]) - int(row[4])) for row in changes), name
+                changed, listed_changes = apply_changes(changes, stops_of[name], counts[name])
+                assert used == listed_changes, name
                 assert needed[name] <= used <= budget == budgets[name], name
                 check_table(table, stops_of[name], changed, pairs, asked, aboard)
                 answer -= asked
