@@ -1,5 +1,5 @@
 // Finds a name that's spelled in two ways. Taken as two stops, runs or groups, it would quietly
-// leave riders out of the answers.
+// leave riders out of the answers. NOTES.md says which names look alike.
 import unicode
 
 pub data Spelling { name: Text, line: Int }
@@ -22,54 +22,80 @@ pub fn Spellings.add(edit self, name: Str, line: Int) -> Spelling? {
   none
 }
 
-// Two names are alike if they share a look. One won't do, since Unicode spells some characters as
-// several, and those can be read either way. ′′ is like a double quote and like two apostrophes,
-// though those aren't alike, and "2 ½" has a space between digits only once it's spelled out.
+// Two names are alike if they share a look. One won't do, since being alike doesn't always carry
+// over: ′′ is like a double quote and like two apostrophes, though those aren't alike. So a name
+// has one look as it was written, and one as Unicode spells it out.
 fn looks_of(name: Str) -> [Text; 2] {
+  // This comes first, since the later steps go by which characters are next to each other.
   visible = without_invisibles(name)
   [look_of(visible), look_of(spelled_out(visible))]
 }
 
-// Leaves out what a person overlooks in a name: case, spacing, the style of a quote or a dash, the
-// dot on an i, and how a letter is encoded.
+// Leaves out what a person overlooks in a name, with a step for each rule.
 fn look_of(name: Str) -> Text {
-  unicode.name_key(with_one_i(decomposed(without_spacing(name))))
+  // Spacing goes before the encoding. Unicode spells a lone ¨ as a space and an accent, and that
+  // space has to stay, or u¨ would become ü.
+  joined = without_spacing(name)
+
+  // The style of a quote or a dash goes before the encoding too, or ´ would become an accent, and a
+  // double prime two apostrophes.
+  typed = with_plain_marks(joined)
+
+  // The encoding takes each character apart, as é into e and its accent. That can bring out more
+  // marks, such as the ` in a wide one.
+  parts = with_plain_marks(unicode.nfkd(typed))
+
+  // The dot on an i goes after the encoding, which takes it off an İ. Case comes last, since it
+  // puts letters and their accents together again.
+  unicode.name_key(with_one_i(parts))
 }
 
-// Writes a name the same way, whether a character in it was given whole or in parts. Unicode spells
-// a lone accent with a space, which becomes ◌ here, so that u¨ isn't taken for ü.
+// Writes a name the same way, whether a character in it was given whole or in parts. For instance,
+// "2 ½" has a space between digits only once it's spelled out.
 fn spelled_out(name: Str) -> Text {
-  var spelled = ""
-  for word in unicode.words(unicode.name_key(unicode.nfkc(name))) {
-    spelled.add(if word.chars.first() is some(c) and is_accent(c) { "◌{word}" } else { " {word}" })
-  }
-
-  spelled.replace("◌\u{301}", "´").replace("′′", "\u{2033}")
+  // Case is dropped here too, since that turns one accent, the Greek iota below, into a letter.
+  parts = unicode.name_key(unicode.nfkc(name))
+  with_whole_quotes(with_lone_accents_held(parts))
 }
 
-fn is_accent(c: Char) -> Bool { unicode.category(c) is :nonspacing_mark }
+// Unicode spells an accent that's on no letter as a space and the accent. look_of drops spaces, so
+// this holds the accent's place instead, and keeps it off the letter before.
+const accent_holder = "◌"
 
-// Turkish pairs i with İ and ı with I, so an i's dot is left out. In a decomposed name, that may
-// come after the letter's other accents.
-fn with_one_i(name: Str) -> Text {
-  var plain = "", is_on_i = false
-  for c in name.chars {
-    if not is_accent(c) { is_on_i = c is 'i' | 'ı' | 'I' }
-    if is_on_i and c == '\u{307}' { continue }
-    plain.push_char(if c == 'ı' { 'i' } else { c })
+fn with_lone_accents_held(name: Str) -> Text {
+  var held = ""
+  for word in unicode.words(name) {
+    is_lone = word.chars.first() is some(c) and is_accent(c)
+    held.add(if is_lone { accent_holder } else { " " })
+    held.add(word)
   }
 
-  plain
+  held
 }
 
-// Takes each character apart, as é into e and its accent. Quotes go first, or ´ would become an
-// accent, and again afterward, for those that were in another form, such as a wide one.
-fn decomposed(name: Str) -> Text { retyped(unicode.nfkd(retyped(unicode.nfd(name)))) }
+// The quotes that spelling out takes apart. They're put together again, to count as quotes.
+table SplitQuote | parts: Str               | whole: Str {
+  acute_accent   | "{accent_holder}\u{301}" | "\u{b4}"
+  double_prime   | "\u{2032}\u{2032}"       | "\u{2033}"
+}
 
-fn retyped(name: Str) -> Text {
-  var typed = ""
-  for c in name.chars { typed.push_char(as_typed(c)) }
-  typed
+fn with_whole_quotes(name: Str) -> Text {
+  var mended: Text = name
+  for quote in SplitQuote.all { mended = mended.replace(quote.parts, quote.whole) }
+  mended
+}
+
+fn without_invisibles(text: Str) -> Text {
+  var visible = ""
+  for c in text.chars {
+    if not is_invisible(c) { visible.push_char(c) }
+  }
+
+  visible
+}
+
+pub fn is_invisible(c: Char) -> Bool {
+  unicode.is_default_ignorable(c) or (unicode.category(c) is :control and not c.is_space())
 }
 
 // A space between two digits stays, since "2 12" isn't "21 2".
@@ -96,25 +122,42 @@ fn is_digit(c: Char) -> Bool {
   unicode.nfkd("{c}").chars.all(part => unicode.is_digit(part))
 }
 
-fn without_invisibles(text: Str) -> Text {
-  var visible = ""
-  for c in text.chars {
-    if not is_invisible(c) { visible.push_char(c) }
+fn with_plain_marks(name: Str) -> Text {
+  var typed = ""
+  for c in name.chars { typed.push_char(as_typed(c)) }
+  typed
+}
+
+// Undoes what a word processor or another keyboard does to quotes and dashes. Many of these can't
+// be told apart by eye, so each is given by its code and its name.
+table as_typed(c: Char) -> Char {
+  '\u{2018}'..='\u{201b}'  => '\''  // the left, right, low and reversed single quotes
+  '\u{2039}' or '\u{203a}' => '\''  // the single angle quotes
+  '\u{2bc}'                => '\''  // the modifier apostrophe
+  '\u{60}'                 => '\''  // the grave accent
+  '\u{b4}' or '\u{1ffd}'   => '\''  // the acute accent, and the Greek one
+  '\u{2032}'               => '\''  // the prime
+  '\u{201c}'..='\u{201f}'  => '"'   // the left, right, low and reversed double quotes
+  '\u{ab}' or '\u{bb}'     => '"'   // the double angle quotes
+  '\u{2033}'               => '"'   // the double prime
+  '\u{2010}'..='\u{2015}'  => '-'   // the hyphens, the figure, en and em dashes, and the bar
+  '\u{2212}'               => '-'   // the minus sign
+  else                     => c
+}
+
+const dot_above = '\u{307}'
+
+// Turkish pairs i with İ and ı with I, so an i's dot is left out. In a name that's been taken
+// apart, that may come after the letter's other accents.
+fn with_one_i(name: Str) -> Text {
+  var plain = "", is_on_i = false
+  for c in name.chars {
+    if not is_accent(c) { is_on_i = c is 'i' | 'ı' | 'I' }
+    if is_on_i and c == dot_above { continue }
+    plain.push_char(if c == 'ı' { 'i' } else { c })
   }
 
-  visible
+  plain
 }
 
-pub fn is_invisible(c: Char) -> Bool {
-  unicode.is_default_ignorable(c) or (unicode.category(c) is :control and not c.is_space())
-}
-
-// Undoes what a word processor or another keyboard does to quotes and dashes.
-table as_typed(c: Char) -> Char {
-  '\u{2018}'..='\u{201b}' or '\u{2bc}'  => '\''
-  '´' or '`' or '′' or '‹' or '›'       => '\''
-  '\u{201c}'..='\u{201f}' or '\u{2033}' => '"'
-  '«' or '»'                            => '"'
-  '\u{2010}'..='\u{2015}' or '\u{2212}' => '-'
-  else                                  => c
-}
+fn is_accent(c: Char) -> Bool { unicode.category(c) is :nonspacing_mark }

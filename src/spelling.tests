@@ -1,4 +1,5 @@
-// These read whole sheets, so they also show that each column of names is held to the rules.
+// Most of these read whole sheets, so they also show that each column of names is held to the
+// rules.
 import ./mistakes { Problem }
 import ./sample_sheets { header, refusal, sheet_of }
 import ./sheets { read_groups, read_runs }
@@ -156,4 +157,19 @@ test "a character is like the several that Unicode spells it with, whatever else
   )
 
   expect refusal("{header}1,{short},0,0\n1,{long},0,0").contains(" looks like ")
+}
+
+// Each pair would be taken for two names if its step were moved or left out.
+test "the steps of a look are in the order that the rules need" {
+  (a, b) = each(
+    ("2 12", "2\u{200b} 12"),               // Invisible characters go before the spacing.
+    ("5\"", "5\u{2033}"),                   // Quotes go before the encoding,
+    ("'5''", "\u{ff40}5\u{2032}\u{2032}"),  // and again after it.
+    ("'5''", "\u{1ffd}5\u{2032}\u{2032}"),  // The Greek acute accent is a quote from the start.
+    ("i5''", "İ5\u{2032}\u{2032}"),         // The dot on an i goes after the encoding,
+    ("î", "İ\u{302}"),                      // and before the case.
+    ("xι", "x\u{37a}"),                     // Case goes before lone accents are held.
+  )
+
+  expect looks_of(a).any(look => looks_of(b).has(look))
 }
