@@ -76,7 +76,12 @@ fn rules_out_cheaper(
   if evidence.counts.size != counted.size or evidence.change < 2 * aim.change_cost { return false }
   if evidence.change > 2 * aim.change_cost and budget - found.repair.changes >= 2 { return false }
   if not check_counts(evidence, counted, found.repair.visits) { return false }
-  if not check_fares(evidence.counts, counted, question, goal, aim) { return false }
+
+  are_fares_low = prices.check_fares(evidence.counts, counted, (from, to) => {
+    2 * ride_cost(counted, question, goal, aim, from, to)
+  })
+
+  if not are_fares_low { return false }
 
   riders = found.bound.trips.sum(trip => Int(trip.riders))
   cost = asked_cost * goal.cost * found.bound.riders + aim.rider_cost * riders
@@ -138,27 +143,6 @@ spec fn no_fare_is_above_cost(
       }
     }
   }
-}
-
-fn check_fares(
-  evidence: [Price],
-  visits: [Visit],
-  question: Question,
-  goal: Goal,
-  aim: Aim,
-) -> Bool {
-  require evidence.size == visits.size
-  claim if result { no_fare_is_above_cost(evidence, visits, question, goal, aim) }
-
-  for from in 0..visits.size {
-    for to in 0..visits.size {
-      if not can_ride(visits, from, to) { continue }
-      cost = ride_cost(visits, question, goal, aim, from, to)
-      if evidence[from].on + evidence[to].off > 2 * cost { return false }
-    }
-  }
-
-  true
 }
 
 proof fn nothing_is_cheaper(

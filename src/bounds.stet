@@ -3,7 +3,7 @@ import ./prices { Price, fare, total_fares, worth }
 import ./question { Question, is_asked, riders_asked }
 import ./runs { Visit }
 import ./solver
-import ./trips { Trip, can_ride, explains, is_ride }
+import ./trips { Trip, explains, is_ride }
 
 // `cost` is what the solver pays for each rider who's asked about. Other riders are free.
 pub table Goal | cost: i32 {
@@ -67,7 +67,12 @@ fn rules_out_better(
 
   if evidence.size != visits.size { return false }
   if prices.add_up(evidence, visits) != goal.cost * riders { return false }
-  if not check_fares(evidence, visits, question, goal) { return false }
+
+  are_fares_low = prices.check_fares(evidence, visits, (from, to) => {
+    ride_cost(visits, question, goal, from, to)
+  })
+
+  if not are_fares_low { return false }
 
   prove every other: List<Trip> {
     if explains(visits, other) {
@@ -95,22 +100,6 @@ spec fn no_fare_is_above_cost(
       }
     }
   }
-}
-
-fn check_fares(evidence: [Price], visits: [Visit], question: Question, goal: Goal) -> Bool {
-  require evidence.size == visits.size
-  claim if result { no_fare_is_above_cost(evidence, visits, question, goal) }
-
-  for from in 0..visits.size {
-    for to in 0..visits.size {
-      if not can_ride(visits, from, to) { continue }
-      if evidence[from].on + evidence[to].off > ride_cost(visits, question, goal, from, to) {
-        return false
-      }
-    }
-  }
-
-  true
 }
 
 proof fn costs_at_least_worth(

@@ -8,7 +8,7 @@ import ./question { Question, is_asked, riders_asked }
 import ./repair { Repair, changes_at, changes_between }
 import ./runs { Count, Visit, max_count }
 import ./solver { BudgetPrices }
-import ./trips { Trip, can_ride, explains, has_same_stops, is_ride }
+import ./trips { Trip, explains, has_same_stops, is_ride }
 
 // A bound, and the counts that its table matches.
 pub data Extreme { repair: Repair, bound: Bound }

@@ -5,7 +5,7 @@
 // worth, and a table that costs exactly that much is the cheapest. This is the weak duality of
 // linear programming.
 import ./runs { Visit }
-import ./trips { Trip, alighted, boarded, explains }
+import ./trips { Trip, alighted, boarded, can_ride, explains, is_ride }
 
 // What one boarding and one alighting at a visit are worth. Either may be negative.
 pub data Price { on: Int, off: Int }
@@ -40,6 +40,27 @@ pub fn add_up(prices: [Price], visits: [Visit]) -> Int {
   }
 
   total
+}
+
+// Returns true if no ride's fare is above its cost.
+pub fn check_fares(prices: [Price], visits: [Visit], cost: fn(Size, Size) -> Int) -> Bool {
+  require prices.size == visits.size
+  claim if result {
+    every from in 0..visits.size {
+      every to in 0..visits.size {
+        if is_ride(visits, from, to) { fare(prices, from, to) <= cost(from, to) }
+      }
+    }
+  }
+
+  for from in 0..visits.size {
+    for to in 0..visits.size {
+      if not can_ride(visits, from, to) { continue }
+      if prices[from].on + prices[to].off > cost(from, to) { return false }
+    }
+  }
+
+  true
 }
 
 pub proof fn fares_add_up(prices: [Price], visits: [Visit], table: [Trip]) {

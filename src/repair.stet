@@ -4,7 +4,7 @@ part ties
 import ./prices { Price, fare, worth, worth_at }
 import ./runs { Count, Visit }
 import ./solver
-import ./trips { Trip, can_ride, explains, has_same_stops, is_balanced, is_ride }
+import ./trips { Trip, explains, has_same_stops, is_balanced, is_ride }
 
 // `changes` is the number of riders added to or taken from the counts, all told.
 pub data Repair { visits: List<Visit>, changes: Int }
@@ -121,7 +121,7 @@ fn rules_out_fewer(evidence: [Price], counted: [Visit], changes: Int) -> Bool {
   if evidence.size != counted.size { return false }
   if not evidence.all(price => -1 <= price.on <= 1 and -1 <= price.off <= 1) { return false }
   if prices.add_up(evidence, counted) != changes { return false }
-  if not check_fares(evidence, counted) { return false }
+  if not prices.check_fares(evidence, counted, (_, _) => 0) { return false }
 
   prove every other: List<Visit> {
     every table: List<Trip> {
@@ -144,19 +144,6 @@ spec fn no_fare_is_above_zero(evidence: [Price], visits: [Visit]) -> Bool {
       if is_ride(visits, from, to) { fare(evidence, from, to) <= 0 }
     }
   }
-}
-
-fn check_fares(evidence: [Price], visits: [Visit]) -> Bool {
-  require evidence.size == visits.size
-  claim if result { no_fare_is_above_zero(evidence, visits) }
-
-  for from in 0..visits.size {
-    for to in 0..visits.size {
-      if can_ride(visits, from, to) and evidence[from].on + evidence[to].off > 0 { return false }
-    }
-  }
-
-  true
 }
 
 proof fn balanced_is_worthless(evidence: [Price], counted: [Visit], other: [Visit], table: [Trip]) {

@@ -29,7 +29,7 @@ fn rules_out_earlier(evidence: [Price], counted: [Visit], repaired: [Visit], kep
 
   if evidence.size != counted.size { return false }
   if not check_weights(evidence, counted, repaired) { return false }
-  if not check_fares(evidence, counted) { return false }
+  if not prices.check_fares(evidence, counted, (_, _) => 0) { return false }
   if not kept.all(trip => evidence[trip.from].on + evidence[trip.to].off == 0) { return false }
 
   proof nothing_is_earlier(evidence, counted, repaired, kept)
