@@ -20,21 +20,17 @@ pub fn pair_up(visits: [Visit], cost: fn(Size, Size) -> u32) -> Pairing {
 
   // The rides come first, so that their edges have the same numbers as they do.
   rides = possible_rides(visits).filter(((from, to)) => visits[from].on > 0 and visits[to].off > 0)
-  var edges = List<(Int, Int)>(), capacities = List<u32>(), costs = List<u32>()
+  var pipes = Pipes {}
   for (from, to) in rides {
-    edges.push((from, size + to))
-    capacities.push(u32.max_value())
-    costs.push(cost(from, to))
+    pipes.add_edge(from, size + to, u32.max_value(), cost(from, to))
   }
 
   for at, visit in visits {
-    edges.extend([(source, at), (size + at, sink)])
-    capacities.extend([u32(visit.on), u32(visit.off)])
-    costs.extend([0, 0])
+    pipes.add_edge(source, at, u32(visit.on), 0)
+    pipes.add_edge(size + at, sink, u32(visit.off), 0)
   }
 
-  network = graph.Network.from_edges(sink + 1, edges) else panic("a run has under 2^30 rides")
-  flow = network.min_cost_flow(source, sink, capacities, costs, Int.max_value())
+  flow = pipes.cheapest_flow(source, sink)
 
   // Rides to a visit where nobody got off have no edge, so the cut says nothing about those.
   cut_prices = List.filled_by(size, at => Price {
@@ -78,21 +74,30 @@ pub fn cheapest_within(counted: [Visit], budget: Int, cost: fn(Size, Size) -> i3
   pipes.add(excess, sink, (budget + surplus) / 2, 0)
   pipes.add(spare, excess, budget / 2, toll)  // This carries the budget that isn't used.
 
-  network = graph.Network.from_edges(sink + 1, pipes.edges) else panic("a run has under 2^30 rides")
-  flow = network.min_cost_flow(source, sink, pipes.capacities, pipes.costs, Int.max_value())
-  trips_along(rides, flow)
+  trips_along(rides, pipes.cheapest_flow(source, sink))
 }
 
 // The edges of a network, with what each can carry and what it charges for a rider.
 type Pipes { edges: List<(Int, Int)> = [], capacities: List<u32> = [], costs: List<u32> = [] }
 
-// A budget may not fit in 32 bits, so a capacity above any count's is spread over several edges.
+fn Pipes.add_edge(edit self, from: Int, to: Int, capacity: u32, cost: u32) {
+  @edges.push((from, to))
+  @capacities.push(capacity)
+  @costs.push(cost)
+}
+
+// Adds as many edges as the capacity needs, which may be none. A budget may not fit in 32 bits, so
+// a capacity above any count's is spread over several.
 fn Pipes.add(edit self, from: Int, to: Int, capacity: Int, cost: i32) {
   for carried in 0..capacity by max_count {
-    @edges.push((from, to))
-    @capacities.push(u32(min(capacity - carried, max_count)))
-    @costs.push(u32(cost))
+    @add_edge(from, to, u32(min(capacity - carried, max_count)), u32(cost))
   }
+}
+
+// Returns the cheapest of the largest flows. The sink must be the last node.
+fn Pipes.cheapest_flow(self, source: Size, sink: Size) -> graph.Flow {
+  network = graph.Network.from_edges(sink + 1, @edges) else panic("a run has under 2^30 rides")
+  network.min_cost_flow(source, sink, @capacities, @costs, Int.max_value())
 }
 
 // The flow's first edges must be the rides.
