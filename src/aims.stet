@@ -4,7 +4,7 @@
 // ride's fare is above its cost, and the solver's table pays just what it costs. Moving any count
 // from where the solver left it adds at least as much in changes as it saves in fares. And a change
 // is only priced above its cost if the budget is spent, so that no other table has more changes.
-part of extremes
+part of doubted_bounds
 
 // Each aim settles the ties of the one before, by adding a cost to it.
 table Aim        | change_cost: i32 | rider_cost: i32 {
@@ -47,11 +47,11 @@ spec fn is_cheapest(
   question: Question,
   goal: Goal,
   aim: Aim,
-  found: Extreme,
+  found: DoubtedBound,
 ) -> Bool {
   every other: List<Visit> {
     every table: List<Trip> {
-      if is_within(counted, budget, other, table) {
+      if is_within_budget(counted, budget, other, table) {
         table_cost(other, question, goal, aim, table)
             + aim.change_cost * changes_between(counted, other)
           >= table_cost(found.repair.visits, question, goal, aim, found.bound.trips)
@@ -68,9 +68,9 @@ fn rules_out_cheaper(
   question: Question,
   goal: Goal,
   aim: Aim,
-  found: Extreme,
+  found: DoubtedBound,
 ) -> Bool {
-  proved require is_reached(counted, budget, question, found)
+  proved require matches_its_table(counted, budget, question, found)
   claim if result { is_cheapest(counted, budget, question, goal, aim, found) }
 
   if evidence.counts.size != counted.size or evidence.change < 2 * aim.change_cost { return false }
@@ -152,9 +152,9 @@ proof fn nothing_is_cheaper(
   question: Question,
   goal: Goal,
   aim: Aim,
-  found: Extreme,
+  found: DoubtedBound,
 ) {
-  require is_reached(counted, budget, question, found)
+  require matches_its_table(counted, budget, question, found)
   require no_count_saves(evidence, counted, found.repair.visits)
   require no_fare_is_above_cost(evidence.counts, counted, question, goal, aim)
   require evidence.change >= 2 * aim.change_cost
@@ -166,7 +166,7 @@ proof fn nothing_is_cheaper(
   changes_keep_parity(counted, found.repair.visits, found.bound.trips)
   prove every other: List<Visit> {
     every table: List<Trip> {
-      if is_within(counted, budget, other, table) {
+      if is_within_budget(counted, budget, other, table) {
         table_cost(other, question, goal, aim, table)
             + aim.change_cost * changes_between(counted, other)
           >= table_cost(found.repair.visits, question, goal, aim, found.bound.trips)
@@ -174,7 +174,7 @@ proof fn nothing_is_cheaper(
       }
     }
   } by {
-    if is_within(counted, budget, other, table) {
+    if is_within_budget(counted, budget, other, table) {
       costs_at_least_worth(evidence.counts, counted, question, goal, aim, other, table)
       changes_cover_savings(evidence, counted, found.repair.visits, other, counted.size)
       changes_keep_parity(counted, other, table)

@@ -12,6 +12,7 @@ pub table Goal | cost: i32 {
 }
 
 // A number of riders, and a complete table of trips in which that many are the ones asked about.
+// It takes the counts as given, and a DoubtedBound allows for their being wrong.
 pub data Bound { riders: Int, trips: List<Trip> }
 
 // The table explains the counts and has that many riders, and no other table goes beyond it.

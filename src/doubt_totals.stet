@@ -2,7 +2,7 @@
 import ./allowance { Allowance, permits }
 import ./bounds { Goal }
 import ./doubts { is_widened }
-import ./extremes { is_within }
+import ./doubted_bounds { is_within_budget }
 import ./question { Question, riders_asked }
 import ./runs { Visit }
 import ./study { Solved, is_solved }
@@ -12,10 +12,10 @@ import ./trips { Trip }
 pub data Truth { visits: List<Visit>, trips: List<Trip> }
 
 // There's one truth for each run, and it's within that run's own budget.
-spec fn are_within(kept: [Solved], truths: [Truth]) -> Bool {
+spec fn are_within_budgets(kept: [Solved], truths: [Truth]) -> Bool {
   truths.size == kept.size and every at in 0..kept.size {
     kept[at].doubted is some(doubted)
-      and is_within(kept[at].run.visits, doubted.budget, truths[at].visits, truths[at].trips)
+      and is_within_budget(kept[at].run.visits, doubted.budget, truths[at].visits, truths[at].trips)
   }
 }
 
@@ -26,16 +26,24 @@ spec fn total_asked(question: Question, truths: [Truth]) -> Int {
 // The table that comes with a run's part of an answer, and its counts.
 spec fn table_for(solved: Solved, goal: Goal) -> Truth {
   if solved.doubted is some(doubted) {
-    Truth { visits: doubted.extreme(goal).repair.visits, trips: doubted.extreme(goal).bound.trips }
+    Truth {
+      visits: doubted.for_goal(goal).repair.visits,
+      trips: doubted.for_goal(goal).bound.trips,
+    }
   } else {
     Truth { visits: solved.repair.visits, trips: solved.bound(goal).trips }
   }
 }
 
 // The total is what the tables that come with it add up to.
-spec fn is_reached(kept: [Solved], question: Question, goal: Goal, total: Int) -> Bool {
+spec fn is_sum_of_doubted_tables(
+  kept: [Solved],
+  question: Question,
+  goal: Goal,
+  total: Int,
+) -> Bool {
   tables = kept.map(solved => table_for(solved, goal))
-  are_within(kept, tables) and total == total_asked(question, tables)
+  are_within_budgets(kept, tables) and total == total_asked(question, tables)
 }
 
 // If each run's true counts are within its budget, the riders asked about add up to a number in
@@ -46,16 +54,16 @@ pub spec fn is_doubted_range(
   smallest: Int,
   largest: Int,
 ) -> Bool {
-  is_reached(kept, question, :smallest, smallest)
-    and is_reached(kept, question, :largest, largest)
+  is_sum_of_doubted_tables(kept, question, :smallest, smallest)
+    and is_sum_of_doubted_tables(kept, question, :largest, largest)
     and every truths: List<Truth> {
-      if are_within(kept, truths) { smallest <= total_asked(question, truths) <= largest }
+      if are_within_budgets(kept, truths) { smallest <= total_asked(question, truths) <= largest }
     }
 }
 
 spec fn total(kept: [Solved], goal: Goal) -> Int { kept.sum(solved => solved.answer(goal)) }
 
-pub proof fn extremes_add_up(kept: [Solved], question: Question, doubt: Allowance?) {
+pub proof fn doubted_bounds_add_up(kept: [Solved], question: Question, doubt: Allowance?) {
   require every solved in kept { is_widened(solved, question, doubt) }
   claim if doubt is not none {
     is_doubted_range(kept, question, total(kept, :smallest), total(kept, :largest))

@@ -1,14 +1,14 @@
 // Widens the answers to allow for miscounts. Each run has its own budget, so each is widened alone.
 import ./allowance { Allowance, is_most_permitted, permits }
 import ./bounds { Goal }
-import ./extremes { Extreme, is_extreme, wins_ties }
+import ./doubted_bounds { DoubtedBound, is_doubted_bound, wins_ties }
 import ./question { Question }
 import ./study { Solved, is_solved }
 
 // A run's wider bounds. `budget` is the most changes by which its counts may be wrong.
-pub data Doubted { budget: Int, smallest: Extreme, largest: Extreme }
+pub data Doubted { budget: Int, smallest: DoubtedBound, largest: DoubtedBound }
 
-pub fn Doubted.extreme(self, goal: Goal) -> read Extreme {
+pub fn Doubted.for_goal(self, goal: Goal) -> read DoubtedBound {
   match goal {
     :smallest => @smallest
     :largest => @largest
@@ -30,7 +30,7 @@ spec fn is_chosen(
   budget: Int,
   question: Question,
   goal: Goal,
-  found: Extreme,
+  found: DoubtedBound,
 ) -> Bool {
   if found.bound.riders == solved.bound(goal).riders {
     found.repair == solved.repair and found.bound == solved.bound(goal)
@@ -41,8 +41,8 @@ spec fn is_chosen(
 
 spec fn widens(solved: Solved, question: Question, doubt: Allowance, doubted: Doubted) -> Bool {
   is_budget(solved, doubt, doubted.budget)
-    and is_extreme(solved.run.visits, doubted.budget, question, :smallest, doubted.smallest)
-    and is_extreme(solved.run.visits, doubted.budget, question, :largest, doubted.largest)
+    and is_doubted_bound(solved.run.visits, doubted.budget, question, :smallest, doubted.smallest)
+    and is_doubted_bound(solved.run.visits, doubted.budget, question, :largest, doubted.largest)
     and is_chosen(solved, doubted.budget, question, :smallest, doubted.smallest)
     and is_chosen(solved, doubted.budget, question, :largest, doubted.largest)
 }
@@ -69,12 +69,12 @@ pub fn widen(solved: Solved, question: Question, doubt: Allowance) -> Doubted {
 }
 
 // Keeps the usual repair and its table, unless other counts go beyond them.
-fn widen_bound(solved: Solved, budget: Int, question: Question, goal: Goal) -> Extreme {
+fn widen_bound(solved: Solved, budget: Int, question: Question, goal: Goal) -> DoubtedBound {
   proved require is_solved(solved, question), budget >= solved.repair.changes
-  claim is_extreme(solved.run.visits, budget, question, goal, result)
+  claim is_doubted_bound(solved.run.visits, budget, question, goal, result)
   claim is_chosen(solved, budget, question, goal, result)
 
-  found = extremes.extreme(solved.run.visits, budget, question, goal)
+  found = doubted_bounds.doubted_bound(solved.run.visits, budget, question, goal)
   if found.bound.riders != solved.bound(goal).riders { return found }
-  Extreme { repair: solved.repair, bound: solved.bound(goal) }
+  DoubtedBound { repair: solved.repair, bound: solved.bound(goal) }
 }

@@ -126,7 +126,7 @@ fn tables(question: Question, solved: Solved, goal: Goal) -> Text {
 
 // With doubt, each table has its own counts, so their changes are listed above it.
 fn doubted_tables(question: Question, run: Run, doubted: Doubted, goal: Goal) -> Text {
-  found = doubted.extreme(goal)
+  found = doubted.for_goal(goal)
   riders = riders_summary(found.repair.visits, found.bound)
   used = "{found.repair.changes.with_commas()} of {doubted.budget.with_noun("change", "changes")}"
   changes = change_table(run.visits, found.repair.visits)

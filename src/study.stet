@@ -32,7 +32,7 @@ pub fn Solved.bound(self, goal: Goal) -> read Bound {
 
 // The run's own part of an answer, allowing for any doubt.
 pub fn Solved.answer(self, goal: Goal) -> Int {
-  if @doubted is some(wider) { wider.extreme(goal).bound.riders } else { @bound(goal).riders }
+  if @doubted is some(wider) { wider.for_goal(goal).bound.riders } else { @bound(goal).riders }
 }
 
 pub fn Findings.answer(self, goal: Goal) -> Int {
@@ -74,7 +74,7 @@ pub spec fn is_solved(solved: Solved, question: Question) -> Bool {
     and is_bound(solved.repair.visits, question, :largest, solved.largest)
 }
 
-spec fn is_within(allowance: Allowance, run: Run) -> Bool {
+spec fn is_repair_allowed(allowance: Allowance, run: Run) -> Bool {
   any changes: Int {
     needs_exactly(run.visits, changes) and permits(allowance, run.visits, changes)
   }
@@ -94,8 +94,10 @@ pub fn study(
   )
 
   // The totals take in each run that's within the allowance, once, and no other.
-  claim result.solved.map(solved => solved.run) == all.filter(run => is_within(allowance, run))
-  claim result.set_aside.map(aside => aside.run) == all.filter(run => not is_within(allowance, run))
+  claim result.solved.map(solved => solved.run)
+    == all.filter(run => is_repair_allowed(allowance, run))
+  claim result.set_aside.map(aside => aside.run)
+    == all.filter(run => not is_repair_allowed(allowance, run))
 
   claim result.solved.size + result.set_aside.size == all.size
   claim every run in all {
@@ -132,14 +134,14 @@ pub fn study(
   var findings = Findings { solved: [], set_aside: [] }
   for at, run in all {
     invariant findings.solved.map(solved => solved.run)
-      == all[..at].filter(done => is_within(allowance, done))
+      == all[..at].filter(done => is_repair_allowed(allowance, done))
     invariant findings.set_aside.map(aside => aside.run)
-      == all[..at].filter(done => not is_within(allowance, done))
+      == all[..at].filter(done => not is_repair_allowed(allowance, done))
 
     repaired = repair.repair(run.visits)
     allowed = allowance.most_changes(run.visits)
     prove needs_exactly(run.visits, repaired.changes)
-    prove is_within(allowance, run) == (repaired.changes <= allowed)
+    prove is_repair_allowed(allowance, run) == (repaired.changes <= allowed)
     if repaired.changes > allowed {
       findings.set_aside.push(SetAside { run, needed: repaired.changes, allowed })
     } else {
@@ -147,7 +149,7 @@ pub fn study(
     }
   }
 
-  proof doubt_totals.extremes_add_up(findings.solved, question, doubt)
+  proof doubt_totals.doubted_bounds_add_up(findings.solved, question, doubt)
   proof doubt_totals.includes_usual_range(findings.solved, question, doubt)
   proof totals.bounds_add_up(findings, question)
   findings

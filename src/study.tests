@@ -45,7 +45,7 @@ test "the usual repair is kept if it reaches the bound, though others do too" {
   // Nobody can ride from a to c, and the spare boarding could be dropped at c, b or a.
   counted = route("cbad", [1, 1, 1, 0], [0, 0, 0, 2])
   doubted = doubting([counted], :share(100), :changes(each(0, 5)))[0]
-  expect doubted.extreme(each(Goal.all)).repair
+  expect doubted.for_goal(each(Goal.all)).repair
     == Repair { visits: route("cbad", [1, 1, 0, 0], [0, 0, 0, 2]), changes: 1 }
 }
 

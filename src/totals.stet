@@ -24,7 +24,7 @@ spec fn tables_for(solved: [Solved], goal: Goal) -> List<List<Trip>> {
 }
 
 // The total is what the tables that come with it add up to.
-spec fn is_reached(findings: Findings, question: Question, goal: Goal, total: Int) -> Bool {
+spec fn is_sum_of_tables(findings: Findings, question: Question, goal: Goal, total: Int) -> Bool {
   tables = tables_for(findings.solved, goal)
   explains_each(findings.solved, tables) and total == total_asked(question, findings.solved, tables)
 }
@@ -32,8 +32,8 @@ spec fn is_reached(findings: Findings, question: Question, goal: Goal, total: In
 // However people traveled on each run, the riders asked about add up to a number in this range, and
 // both of its ends can happen.
 pub spec fn is_range(findings: Findings, question: Question, smallest: Int, largest: Int) -> Bool {
-  is_reached(findings, question, :smallest, smallest)
-    and is_reached(findings, question, :largest, largest)
+  is_sum_of_tables(findings, question, :smallest, smallest)
+    and is_sum_of_tables(findings, question, :largest, largest)
     and every tables: List<List<Trip>> {
       if explains_each(findings.solved, tables) {
         smallest <= total_asked(question, findings.solved, tables) <= largest

@@ -10,34 +10,39 @@ import ./runs { Count, Visit, max_count }
 import ./solver { BudgetPrices }
 import ./trips { Trip, explains, has_same_stops, is_ride }
 
-// A bound, and the counts that its table matches.
-pub data Extreme { repair: Repair, bound: Bound }
+// A bound that allows for doubt. Its table has counts of its own, which `repair` gives.
+pub data DoubtedBound { repair: Repair, bound: Bound }
 
 // The table explains counts at the same stops that are no more than `budget` changes away.
-pub spec fn is_within(counted: [Visit], budget: Int, other: [Visit], table: [Trip]) -> Bool {
+pub spec fn is_within_budget(counted: [Visit], budget: Int, other: [Visit], table: [Trip]) -> Bool {
   has_same_stops(counted, other)
     and explains(other, table)
     and changes_between(counted, other) <= budget
 }
 
 // The table is within the budget, and has the changes and the riders that are given for it.
-pub spec fn is_reached(counted: [Visit], budget: Int, question: Question, found: Extreme) -> Bool {
-  is_within(counted, budget, found.repair.visits, found.bound.trips)
+pub spec fn matches_its_table(
+  counted: [Visit],
+  budget: Int,
+  question: Question,
+  found: DoubtedBound,
+) -> Bool {
+  is_within_budget(counted, budget, found.repair.visits, found.bound.trips)
     and found.repair.changes == changes_between(counted, found.repair.visits)
     and found.bound.riders == riders_asked(question, found.repair.visits, found.bound.trips)
 }
 
-// It's reached, and no other table within the budget goes beyond it.
-pub spec fn is_extreme(
+// The bound matches its table, and no other table within the budget goes beyond it.
+pub spec fn is_doubted_bound(
   counted: [Visit],
   budget: Int,
   question: Question,
   goal: Goal,
-  found: Extreme,
+  found: DoubtedBound,
 ) -> Bool {
-  is_reached(counted, budget, question, found) and every other: List<Visit> {
+  matches_its_table(counted, budget, question, found) and every other: List<Visit> {
     every table: List<Trip> {
-      if is_within(counted, budget, other, table) {
+      if is_within_budget(counted, budget, other, table) {
         match goal {
           :smallest => riders_asked(question, other, table) >= found.bound.riders
           :largest => riders_asked(question, other, table) <= found.bound.riders
@@ -50,10 +55,15 @@ pub spec fn is_extreme(
 spec fn all_riders(table: [Trip]) -> Int { table.sum(trip => trip.riders) }
 
 // No table with the same answer has fewer changes, or as many changes and fewer riders in all.
-pub spec fn wins_ties(counted: [Visit], budget: Int, question: Question, found: Extreme) -> Bool {
+pub spec fn wins_ties(
+  counted: [Visit],
+  budget: Int,
+  question: Question,
+  found: DoubtedBound,
+) -> Bool {
   every other: List<Visit> {
     every table: List<Trip> {
-      if is_within(counted, budget, other, table)
+      if is_within_budget(counted, budget, other, table)
           and riders_asked(question, other, table) == found.bound.riders {
         changes_between(counted, other) > found.repair.changes
           or (changes_between(counted, other) == found.repair.changes
@@ -64,8 +74,13 @@ pub spec fn wins_ties(counted: [Visit], budget: Int, question: Question, found: 
 }
 
 // The budget must be enough to balance the run.
-pub fn extreme(counted: [Visit], budget: Int, question: Question, goal: Goal) -> Extreme {
-  claim is_extreme(counted, budget, question, goal, result)
+pub fn doubted_bound(
+  counted: [Visit],
+  budget: Int,
+  question: Question,
+  goal: Goal,
+) -> DoubtedBound {
+  claim is_doubted_bound(counted, budget, question, goal, result)
   claim wins_ties(counted, budget, question, result)
 
   table = solver.cheapest_within(counted, budget, (from, to) => {
@@ -76,7 +91,7 @@ pub fn extreme(counted: [Visit], budget: Int, question: Question, goal: Goal) ->
   changes = repair.count_changes(counted, visits)
   if changes > budget { panic("the solver keeps within the budget") }
 
-  found = Extreme {
+  found = DoubtedBound {
     repair: Repair { visits, changes },
     bound: Bound { riders: question.riders(visits, table), trips: table },
   }
@@ -93,9 +108,9 @@ fn check_aim(
   question: Question,
   goal: Goal,
   aim: Aim,
-  found: Extreme,
+  found: DoubtedBound,
 ) {
-  proved require is_reached(counted, budget, question, found)
+  proved require matches_its_table(counted, budget, question, found)
   claim is_cheapest(counted, budget, question, goal, aim, found)
 
   evidence = solver.budget_prices(

@@ -3,8 +3,8 @@ import ./runs { max_count }
 
 fn range(counted: [Visit], budget: Int, question: Question) -> (Int, Int) {
   (
-    extreme(counted, budget, question, :smallest).bound.riders,
-    extreme(counted, budget, question, :largest).bound.riders,
+    doubted_bound(counted, budget, question, :smallest).bound.riders,
+    doubted_bound(counted, budget, question, :largest).bound.riders,
   )
 }
 
@@ -17,7 +17,7 @@ test "a run that balances needs two changes for each rider, so an odd one is lef
 
 test "a count is raised from 0, but only for a ride that's possible" {
   run = route("aba", [0, 0, 0], [0, 0, 0])
-  expect extreme(run, 5, ask("b", "a"), :largest).repair
+  expect doubted_bound(run, 5, ask("b", "a"), :largest).repair
     == Repair { visits: route("aba", [0, 2, 0], [0, 0, 2]), changes: 4 }
   expect range(run, 5, ask("a", "a")) == (0, 0)
   expect range(route("ab", [0, 0], [0, 0]), 5, ask("b", "a")) == (0, 0)
@@ -35,7 +35,7 @@ test "two changes can be worth more than one rider" {
 test "no count is raised past the limit, even by a budget that's too large for 32 bits" {
   run = route("abcd", [max_count, 0, 0, 0], [0, 0, 0, max_count - 1])
   expect range(run, 50 * max_count, ask("a", "bcd")) == (0, max_count)
-  expect extreme(run, 50 * max_count, ask("ab", "cd"), :largest).repair == Repair {
+  expect doubted_bound(run, 50 * max_count, ask("ab", "cd"), :largest).repair == Repair {
     visits: route("abcd", [max_count, max_count, 0, 0], [0, 0, max_count, max_count]),
     changes: 2 * max_count + 1,
   }
@@ -61,7 +61,7 @@ test "it's the best story of any counts in the budget, by riders asked, changes 
   }
 
   for (goal, sign) in [(Goal.smallest, 1), (Goal.largest, -1)] {
-    found = extreme(counted, budget, question, goal)
+    found = doubted_bound(counted, budget, question, goal)
     expect outcomes.min_by(((asked, changes, riders)) => (sign * asked, changes, riders))
       == (found.bound.riders, found.repair.changes, found.repair.visits.sum(visit => visit.on))
   }
