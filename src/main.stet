@@ -3,11 +3,12 @@ import io
 import system
 import ./allowance { Allowance, Doubt }
 import ./mistakes { SheetError }
-import ./question { Groups }
+import ./question { Groups, Question }
 import ./report
+import ./runs { Run }
 import ./sheets
 import ./spreadsheet
-import ./study
+import ./study { Findings }
 
 // Works out how many riders must, and might, have traveled between stops, from door counts alone.
 // The counts may also have a date column and a sequence column.
@@ -63,10 +64,24 @@ spec fn was_delivered(warnings: Str) -> Bool {
     }
 }
 
+spec fn are_runs_read(all: [Run]) -> Bool {
+  last sheets.read_runs returned counted and counted == all
+}
+
+// These are what the study found for this question, and no mistake was passed over on the way.
+spec fn are_findings_for(asked: Question, found: Findings) -> Bool {
+  sheets.read_runs never failed
+    and sheets.read_groups never failed
+    and question.ask never failed
+    and any study.study(_, posed, _, _) returned answer {
+      identical(posed, asked) and answer == found
+    }
+}
+
 fn run(options: Options) {
-  // The report is about the question that was asked, under the limits that were given.
+  // The study is of the question that was asked, under the limits that were given.
   claim before question.ask(searched, known, from, to, both_ways) {
-    (last sheets.read_runs returned counted and counted == searched)
+    are_runs_read(searched)
       and (last read_groups returned listed and identical(listed, known))
       and from == options.from
       and to == options.to
@@ -74,24 +89,21 @@ fn run(options: Options) {
   }
 
   claim before study.study(studied, posed, limit, doubt) {
-    (last sheets.read_runs returned counted and counted == studied)
+    are_runs_read(studied)
       and (last question.ask returned resolved and identical(resolved, posed))
       and limit == options.max_repair
       and doubt == options.doubt
   }
 
+  // The report gives the study's findings, and nothing of it gets among the rows.
   claim before report.write(reported, found, _) {
-    any study.study(_, posed, _, _) returned answer {
-      identical(posed, reported) and answer == found
-    }
+    not options.csv and are_findings_for(reported, found)
   }
 
-  // The rows are about those findings too, and never come without all of their warnings.
+  // The rows give those findings too, and never come without all of their warnings.
   claim before spreadsheet.write(found) {
-    any study.study(_, posed, _, _) returned answer {
-      answer == found and any report.warnings(asked_about, warned_of) returned text {
-        identical(asked_about, posed) and warned_of == found and was_delivered(text)
-      }
+    options.csv and any report.warnings(asked_about, warned_of) returned text {
+      are_findings_for(asked_about, found) and warned_of == found and was_delivered(text)
     }
   }
 
@@ -101,18 +113,6 @@ fn run(options: Options) {
   }
 
   claim never uses Stdout except [io.with_stdout]
-
-  // A mistake never turns into an answer.
-  claim before report.write(_, _, _) {
-    sheets.read_runs never failed and sheets.read_groups never failed and question.ask never failed
-  }
-
-  claim before spreadsheet.write(_) {
-    sheets.read_runs never failed and sheets.read_groups never failed and question.ask never failed
-  }
-
-  // Nothing of the report gets among the rows.
-  claim if options.csv { report.write never called } else { spreadsheet.write never called }
 
   all = read_sheet(options.counts.path(), options.counts.text(), sheets.read_runs)
   groups = read_groups(options.groups)

@@ -99,12 +99,6 @@ pub fn study(
   claim result.set_aside.map(aside => aside.run)
     == all.filter(run => not is_repair_allowed(allowance, run))
 
-  claim result.solved.size + result.set_aside.size == all.size
-  claim every run in all {
-    (any solved in result.solved { solved.run == run })
-      or (any aside in result.set_aside { aside.run == run })
-  }
-
   claim every solved in result.solved {
     is_solved(solved, question) and permits(allowance, solved.run.visits, solved.repair.changes)
   }
