@@ -95,9 +95,11 @@ fn Pipes.add(edit self, from: Int, to: Int, capacity: Int, cost: i32) {
 }
 
 // Returns the cheapest of the largest flows. The sink must be the last node.
-fn Pipes.cheapest_flow(self, source: Size, sink: Size) -> graph.Flow {
-  network = graph.Network.from_edges(sink + 1, @edges) else panic("a run has under 2^30 rides")
-  network.min_cost_flow(source, sink, @capacities, @costs, Int.max_value())
+fn Pipes.cheapest_flow(take self, source: Size, sink: Size) -> graph.Flow {
+  // Taking these apart frees the edges before the flow needs its own memory.
+  Pipes { edges, capacities, costs } = take self
+  network = graph.Network.from_edges(sink + 1, edges) else panic("a run has under 2^30 rides")
+  network.min_cost_flow(source, sink, capacities, costs, Int.max_value())
 }
 
 // The flow's first edges must be the rides.
