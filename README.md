@@ -239,8 +239,9 @@ command stops with no answer if a check fails. For results that pass, it's prove
 - A question is about just the stops that its names stand for, and an unknown name is refused. The
   output is worked out from your runs, question and limits, and there's none after a refusal.
 - The report's "Smallest possible" and "Largest possible" lines have the two answers. The CSV has a
-  row for each kept run, and its last two columns add up to them. No name shifts a column, though
-  that's only tested for a name or a date that starts with a byte-order mark.
+  row for each kept run, and its last two columns add up to them. No name shifts a column for a
+  reader that splits only at commas, though that's only tested for a name or a date that starts with
+  a byte-order mark.
 - With `--csv`, nothing is printed until standard error has taken all the warnings.
 
 **These are only tested.**
